@@ -1,0 +1,19 @@
+# Notes
+
+## Open questions
+- **Is a direct hop bound by a segment that joins the same two waypoints?** Taken as no: `DCT` uses
+  no airway, and otherwise nobody could fly direct underneath a high one.
+- **Must a climb or a descent fit the bands while it's under way?** The files give no rates of
+  climb, so a change is taken to happen at its waypoint, and each leg has one altitude.
+
+## Rules that must always hold
+1. No route passes if a leg runs against a one-way segment, even a leg that I never spelled out.
+2. No route passes if a leg is below or above its segment's band, even a leg that I never spelled out.
+3. The legs are the route that I wrote: they join up from my first waypoint to my last, along the
+   airways that I named, at the altitudes that I gave.
+4. A shared name means the waypoint on the adjoining airway, or otherwise the nearest to the
+   previous position. If that doesn't settle it, I'm shown the candidates, and nothing is guessed.
+5. Each error points to the token responsible, and one about a restriction names the segment.
+6. I'm never told that a leg breaks a restriction when it doesn't.
+
+## Other rules
