@@ -1,0 +1,32 @@
+// Altitudes and bands, which are written the same way in a route and in the airways file.
+
+const feet_per_flight_level = 100
+
+pub const altitude_examples = "FL240 or 8500FT"
+
+// It remembers its unit, so that it's shown as it was written.
+pub data Altitude { feet: Int, is_flight_level: Bool }
+
+pub fn Altitude.parse(word: Str) -> Altitude? {
+  upper = word.upper_ascii()
+  if upper.strip_prefix("FL") is some(digits) {
+    level = try digits.parse_digits(10)
+    return Altitude { feet: try level.checked_mul(feet_per_flight_level), is_flight_level: true }
+  }
+
+  digits = try upper.strip_suffix("FT")
+  Altitude { feet: try digits.parse_digits(10), is_flight_level: false }
+}
+
+pub Altitude is Shown {
+  fn text(self) -> Text {
+    if @is_flight_level { "FL{(@feet / feet_per_flight_level).zero_pad(3)}" } else { "{@feet}FT" }
+  }
+}
+
+// Both limits are inside the band.
+pub data Band { lowest: Altitude, highest: Altitude } where lowest.feet <= highest.feet
+
+pub Band is Shown {
+  fn text(self) -> Text { "{@lowest} to {@highest}" }
+}
