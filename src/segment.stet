@@ -59,6 +59,10 @@ pub fn Segment.joins(self, a: Ident, b: Ident) -> Bool {
   (@from == a and @to == b) or (@from == b and @to == a)
 }
 
+pub fn Segment.other_end(self, end: Ident) -> Ident? {
+  if end == @from { @to } else if end == @to { @from } else { none }
+}
+
 // The restrictions broken by a leg that flies the segment from the end `entry`.
 pub fn Segment.breaches(self, entry: Ident, feet: Int) -> List<Breach> {
   claim result.has(:wrong_way) == (@direction == :one_way and entry != @from)

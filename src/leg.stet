@@ -1,0 +1,13 @@
+import ./names { Ident }
+import ./segment { Segment }
+
+// A flight from one waypoint to the next. A direct hop has no segment.
+pub data Leg { from: Ident, to: Ident, segment: Segment? }
+
+// Whether the legs go from one waypoint to the other, each starting where the last one ended.
+pub spec fn lead(legs: [Leg], from: Ident, to: Ident) -> Bool {
+  legs.size > 0
+    and legs[0].from == from
+    and legs[legs.size - 1].to == to
+    and every i in 1..legs.size { legs[i - 1].to == legs[i].from }
+}
