@@ -1,0 +1,81 @@
+// The route notation, whose grammar is in README.md.
+import ./altitude { Altitude, altitude_examples }
+import ./diagnostic { Span }
+import ./names { Reference }
+
+pub data Route { start: Mention, hops: List<Hop> }
+
+// An airway or DCT, and the waypoint after it. `cruise` is the last altitude written before it.
+pub data Hop { via: Via, via_span: Span, to: Mention, cruise: Cruise }
+
+pub type Via = direct | airway(Text)
+
+// A waypoint and an altitude, each with the place where the route has it.
+pub data Mention { reference: Reference, span: Span }
+pub data Cruise { altitude: Altitude, span: Span }
+
+data Token { text: Str, start: Int }
+
+pub fn Route.parse(line: Str) -> Route {
+  tokens = tokenize(line)
+  first = tokens.first() else fail Span { start: 0, end: 0 }.problem("the route is empty")
+  (start, initial) = parse_point(first)
+  var cruise = initial
+    else fail start.span.problem("the first waypoint needs an altitude, as in {first.text}/FL240")
+  if tokens.size == 1 {
+    fail start.span.problem("expected an airway or DCT after this waypoint")
+  }
+
+  var hops = List<Hop>()
+  for at in 1..tokens.size by 2 {
+    via = parse_via(tokens[at])
+    via_span = tokens[at].span()
+    point =
+      tokens.get(at + 1) else fail via_span.problem("expected a waypoint after {tokens[at].text}")
+    (to, change) = parse_point(point)
+    hops.push(Hop { via, via_span, to, cruise })
+
+    cruise = change else continue
+    if at + 2 == tokens.size {
+      fail cruise.span.problem("an altitude applies to the legs after it, but the route ends here")
+    }
+  }
+
+  Route { start, hops }
+}
+
+fn tokenize(line: Str) -> List<Token> {
+  var tokens = List<Token>(), start = 0
+  for text in line.split_in(ascii_set(" \t")) {
+    if not text.is_empty() { tokens.push(Token { text, start }) }
+    start += text.size + 1
+  }
+
+  tokens
+}
+
+fn Token.span(self) -> Span { Span { start: @start, end: @start + @text.size } }
+
+fn Token.unexpected(self, wanted: Str) -> diagnostic.Diagnostic {
+  found = if @text.is_empty() { "nothing" } else { "'{@text}'" }
+  @span().problem("expected {wanted}, but found {found}")
+}
+
+// Reads WAYPOINT or WAYPOINT/ALTITUDE.
+fn parse_point(token: Token) -> (Mention, Cruise?) {
+  (before, after) = token.text.cut('/')
+  name = Token { text: before, start: token.start }
+  reference = Reference.parse(name.text) else fail name.unexpected("a waypoint")
+  mention = Mention { reference, span: name.span() }
+
+  text = after else return (mention, none)
+  level = Token { text, start: mention.span.end + 1 }
+  altitude =
+    Altitude.parse(text) else fail level.unexpected("an altitude such as {altitude_examples}")
+  (mention, Cruise { altitude, span: level.span() })
+}
+
+fn parse_via(token: Token) -> Via {
+  if token.text.upper_ascii() == names.direct { return :direct }
+  :airway(names.parse_name(token.text) else fail token.unexpected("an airway or DCT"))
+}
