@@ -1,9 +1,7 @@
-// The token that's blamed, where it starts, and the message.
-fn refusal(line: Str) -> Text {
-  _ = Route.parse(line) catch e {
-    return "{line[e.span.start..e.span.end]}@{e.span.start}: {e.message}"
-  }
+import ./helpers { blame }
 
+fn refusal(line: Str) -> Text {
+  _ = Route.parse(line) catch e { return blame(line, e) }
   "accepted"
 }
 

@@ -1,0 +1,11 @@
+import ./airways { Airway, Airways }
+import ./diagnostic { Span }
+import ./waypoints { Waypoints }
+
+// All that the dispatcher's two files say.
+pub data Charts { waypoints: Waypoints, airways: Airways }
+
+// Finds the airway that a route names at `span`.
+pub fn Charts.airway(self, name: Str, span: Span) -> read Airway {
+  @airways.by_name.get(name) else fail span.problem("there's no airway {name}")
+}
