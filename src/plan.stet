@@ -1,0 +1,92 @@
+// Checks every leg of a route against its segment's restrictions.
+import ./charts { Charts }
+import ./diagnostic { Diagnostic }
+import ./expand { Stage, expand }
+import ./leg { Leg }
+import ./resolve { resolve }
+import ./route { Hop, Route }
+import ./segment { Breach, Segment }
+
+// A route that has passed. Legs are only ever printed from one of these.
+pub type Plan { pub readonly stages: List<Stage> }
+  claim every stage in @stages { is_permitted(stage) }
+
+pub data Refusal { errors: List<Diagnostic> }
+
+// The rule in the spec's words. It's deliberately separate from Segment.breaches, which it checks.
+pub spec fn is_permitted(stage: Stage) -> Bool {
+  every leg in stage.legs { obeys_segment(leg, stage.hop.cruise.altitude.feet) }
+}
+
+spec fn obeys_segment(leg: Leg, feet: Int) -> Bool {
+  segment = leg.segment else return true
+  (segment.direction == :two_way or leg.from == segment.from)
+    and segment.band.lowest.feet <= feet <= segment.band.highest.feet
+}
+
+pub fn Plan.of(route: Route, charts: Charts) -> Plan {
+  // No leg escapes the check by being left out, or by being passed off as direct.
+  claim if succeeds {
+    result.stages.size == route.hops.size and every at, stage in result.stages {
+      stage.hop == route.hops[at] and stage.follows_hop(charts)
+    }
+  }
+
+  claim if succeeds { is_unbroken(result.stages) }
+
+  stages = expand(route.hops, resolve(route, charts), charts) catch e {
+    fail Refusal { errors: [e] }
+  }
+
+  approve(stages)
+}
+
+// Whether every stage has legs, and every leg starts where the one before it ended.
+pub spec fn is_unbroken(stages: [Stage]) -> Bool {
+  every at, stage in stages {
+    stage.legs.size > 0
+      and (at == 0 or stages[at - 1].legs.last()?.to == stage.legs[0].from)
+      and every i in 1..stage.legs.size { stage.legs[i - 1].to == stage.legs[i].from }
+  }
+}
+
+fn approve(take stages: List<Stage>) -> Plan {
+  claim succeeds == every stage in old stages { is_permitted(stage) }
+
+  var errors = List<Diagnostic>()
+  for stage in stages { errors.append(violations(stage)) }
+  if not errors.is_empty() { fail Refusal { errors } }
+  Plan { stages }
+}
+
+fn violations(stage: Stage) -> List<Diagnostic> {
+  claim result.is_empty() == is_permitted(stage)
+
+  var errors = List<Diagnostic>()
+  for leg in stage.legs {
+    segment = leg.segment else continue
+    for breach in segment.breaches(leg.from, stage.hop.cruise.altitude.feet) {
+      errors.push(explain(breach, stage.hop, leg, segment))
+    }
+  }
+
+  errors
+}
+
+// A direction is blamed on the airway, and a band on the altitude in force, however far back that
+// was written.
+fn explain(breach: Breach, hop: Hop, leg: Leg, segment: Segment) -> Diagnostic {
+  altitude = hop.cruise.altitude
+  band = "the band of segment {segment} ({segment.band})"
+  (span, fault) = match breach {
+    :wrong_way => (hop.via_span, "runs against the one-way segment {segment}")
+    :too_low => (hop.cruise.span, "at {altitude} is below {band}")
+    :too_high => (hop.cruise.span, "at {altitude} is above {band}")
+  }
+
+  Diagnostic {
+    span,
+    message: "leg {leg.from} to {leg.to} {fault}",
+    notes: ["the segment is on line {segment.line} of the airways file"],
+  }
+}
