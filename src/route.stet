@@ -10,6 +10,15 @@ pub data Hop { via: Via, via_span: Span, to: Mention, cruise: Cruise }
 
 pub type Via = direct | airway(Text)
 
+pub Via is Shown {
+  fn text(self) -> Text {
+    match self {
+      :direct => names.direct
+      :airway(name) => name
+    }
+  }
+}
+
 // A waypoint and an altitude, each with the place where the route has it.
 pub data Mention { reference: Reference, span: Span }
 pub data Cruise { altitude: Altitude, span: Span }

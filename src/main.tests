@@ -1,0 +1,60 @@
+// These tests run the real main on a simulated machine, with the sample files.
+import server/scenarios { CommandResult, run_command, write_file }
+
+const sample_waypoints: Str = embed "../sample/waypoints.txt"
+const sample_airways: Str = embed "../sample/airways.txt"
+
+fn with_samples(scene: fn()) {
+  scenarios.run(
+    main,
+    autostart: false,
+    files: [("w", sample_waypoints), ("a", sample_airways)],
+    scene,
+  )
+}
+
+test "a route that passes prints every leg" with scenarios {
+  stdout = """
+    LEG  FROM      TO        VIA    NM  ALTITUDE
+      1  ALPHA.EG  BRAVO.EG  L9   56.1  FL240
+      2  BRAVO.EG  CHARL.EG  L9   63.9  FL240
+      3  CHARL.EG  DELTA.LF  L9   71.2  FL240
+      4  DELTA.LF  ECHO.LF   DCT  63.1  9000FT
+    Total: 4 legs, 254.2 NM
+
+    """
+  with_samples(() => {
+    expect run_command("-w w -a a 'ALPHA/FL240 L9 DELTA/9000FT DCT ECHO'")
+      == CommandResult { stdout }
+    expect run_command("-w w -a a alpha/fl240 l9 delta/9000ft dct echo") == CommandResult { stdout }
+  })
+}
+
+test "a route that's refused prints no legs, and exits with 1" with scenarios {
+  stderr = """
+    1:12: error: leg CHARL.EG to BRAVO.EG runs against the one-way segment L9 BRAVO.EG -> CHARL.EG
+      ECHO/FL240 L9 ALPHA
+                 ^^
+      the segment is on line 4 of the airways file
+
+    """
+  with_samples(() => {
+    expect run_command("-w w -a a ECHO/FL240 L9 ALPHA") == CommandResult { exit_code: 1, stderr }
+    expect run_command("-w w -a a ECHO/FL240 L9").exit_code == 1
+  })
+}
+
+test "a bad file or command line exits with 2" with scenarios {
+  with_samples(() => {
+    write_file("bad", "\nL9 ALPHA.EG ZULU.EG both FL100 FL200")
+    expect run_command("-w w -a bad A") == CommandResult {
+      exit_code: 2,
+      stderr: "flightroute: bad:2: ZULU.EG isn't in the waypoints file\n",
+    }
+
+    expect run_command("-w gone -a a A")
+      == CommandResult { exit_code: 2, stderr: "flightroute: gone: no such file or folder\n" }
+    expect run_command("-w w A").exit_code == 2
+    expect run_command("-w w -a a -a a A").exit_code == 2
+  })
+}
