@@ -1,4 +1,4 @@
-// The command: it reads the files and the route, and prints the legs or the errors.
+// The command: it reads the files and the routes, and prints the legs or the errors.
 import cli
 import io
 import printf
@@ -19,7 +19,7 @@ const bad_input: u8 = 2
 data Options {
   waypoints: cli.File,  // rows of NAME.REGION LATITUDE LONGITUDE
   airways: cli.File,    // rows of AIRWAY FROM TO oneway|both LOWEST HIGHEST
-  route: List<Text>,    // the route, with or without quotes
+  route: List<Text>,    // with none, each line of standard input is a route
 }
 
 Options is cli.Cli {
@@ -45,6 +45,7 @@ fn run(options: Options) -> Bool {
     airways: load(options.airways, text => Airways.parse(text, known)),
   }
 
+  if options.route.is_empty() { return interpret_input(loaded) }
   interpret(options.route.join(" "), 1, loaded)
 }
 
@@ -55,6 +56,39 @@ fn load<T: Owned>(file: cli.File, parse: fn(Str) -> T fails BadRow) -> T {
     fail BadInput { message: "{file.text()}:{e.line}: {e.message}" }
   }
 }
+
+// Answers each line of standard input as it arrives, and returns whether every route passed.
+fn interpret_input(loaded: Charts) -> Bool {
+  is_typed = Terminal.is_terminal(:input)
+  if is_typed {
+    io.print_error("Type a route on each line, and Ctrl-D to finish.")
+  }
+
+  var line = 0, has_route = false, all_passed = true
+  io.each_stdin_line(bytes => {
+    line += 1
+    text = bytes.utf8_lossy()
+
+    // Only a whole line can be a comment, so that a stray # can't hide the rest of a route.
+    if text.is_blank() or text.trim_start().starts_with("#") { return }
+
+    if has_route and not is_typed { Console.print("") }
+    if not is_typed { Console.print("Line {line}: {shown_route(text)}") }
+    has_route = true
+    if not interpret(text, line, loaded) {
+      Console.print("Refused")
+      all_passed = false
+    }
+  }) catch e {
+    fail BadInput { message: "{e.unquoted()}" }
+  }
+
+  // An empty pipe mustn't look like a route that passed.
+  if not has_route { fail BadInput { message: "no route was given" } }
+  all_passed
+}
+
+fn shown_route(text: Str) -> Text { printf.replace_control_chars(text.words().list().join(" ")) }
 
 // Prints the route's legs or its errors, and returns whether it passed.
 fn interpret(text: Str, line: Int, loaded: Charts) -> Bool {

@@ -58,3 +58,35 @@ test "a bad file or command line exits with 2" with scenarios {
     expect run_command("-w w -a a -a a A").exit_code == 2
   })
 }
+
+test "each line of input is a route, and one refusal makes the exit code 1" with scenarios {
+  input = "# Monday\nALPHA/FL100 L9 BRAVO #L9 ECHO\r\n\nALPHA/FL100  L9 BRAVO"
+  stdout = """
+    Line 2: ALPHA/FL100 L9 BRAVO #L9 ECHO
+    Refused
+
+    Line 4: ALPHA/FL100 L9 BRAVO
+    LEG  FROM      TO        VIA    NM  ALTITUDE
+      1  ALPHA.EG  BRAVO.EG  L9   56.1  FL100
+    Total: 1 leg, 56.1 NM
+
+    """
+  stderr = """
+    2:22: error: expected an airway or DCT, but found '#L9'
+      ALPHA/FL100 L9 BRAVO #L9 ECHO
+                           ^^^
+
+    """
+  with_samples(() => {
+    expect run_command("-w w -a a", input: input) == CommandResult { exit_code: 1, stdout, stderr }
+    expect run_command("-w w -a a", input: "ALPHA/FL100 L9 BRAVO\n".repeat(2)).exit_code == 0
+  })
+}
+
+test "input with no route doesn't pass" with scenarios {
+  with_samples(() => {
+    expect run_command("-w w -a a", input: "\n# nothing\n")
+      == CommandResult { exit_code: 2, stderr: "flightroute: no route was given\n" }
+    expect run_command("-w w -a a ''").exit_code == 1
+  })
+}
