@@ -2,7 +2,8 @@
 
 ## Open questions
 - **Is a direct hop bound by a segment that joins the same two waypoints?** Taken as no: `DCT` uses
-  no airway, and otherwise nobody could fly direct underneath a high one.
+  no airway, and otherwise nobody could fly direct underneath a high one. The route passes, with a
+  warning if none of the segments between those two waypoints would have allowed the hop.
 - **Must a climb or a descent fit the bands while it's under way?** The files give no rates of
   climb, so a change is taken to happen at its waypoint, and each leg has one altitude.
 

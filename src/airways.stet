@@ -5,7 +5,10 @@ import ./rows { BadRow }
 import ./segment { Segment }
 import ./waypoints { Waypoints }
 
-pub type Airways { pub readonly by_name: Map<Text, Airway> }
+pub type Airways {
+  pub readonly by_name: Map<Text, Airway>,
+  names_at: Map<Ident, List<Text>>,  // The airways that pass through each waypoint.
+}
   claim every name, airway in @by_name { airway.name == name }
 
 // An airway's waypoints in order. If it has gaps, its chains are laid end to end. No chain forks
@@ -35,7 +38,28 @@ pub fn Airways.parse(text: Str, known: Waypoints) -> Airways {
 
   var by_name = Map<Text, Airway>()
   for name, segments in groups { by_name[name] = Airway.link(name, segments) }
-  Airways { by_name }
+
+  var names_at = Map<Ident, List<Text>>()
+  for name, airway in by_name {
+    for stop in airway.stops { names_at.get_or_insert(stop.ident, []).push(name) }
+  }
+
+  Airways { by_name, names_at }
+}
+
+// The segments, of any airway, whose ends are these two waypoints.
+pub fn Airways.segments_joining(self, a: Ident, b: Ident) -> List<Segment> {
+  passing = @names_at.get(a) else return []
+  passing.filter_map(name => {
+    airway = @by_name.get(name) else panic("names_at is made from by_name")
+    airway.segment_joining(a, b)
+  })
+}
+
+fn Airway.segment_joining(self, a: Ident, b: Ident) -> Segment? {
+  first = try @places.get(a)
+  second = try @places.get(b)
+  if (first - second).abs() == 1 { @stops[max(first, second)].link } else { none }
 }
 
 fn Airway.link(name: Str, segments: [Segment]) -> Airway {

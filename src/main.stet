@@ -102,6 +102,7 @@ fn interpret(text: Str, line: Int, loaded: Charts) -> Bool {
     return false
   }
 
+  for warning in passed.warnings(loaded) { io.print_error(warning.render("warning", text, line)) }
   Console.print(report.leg_table(passed, loaded.waypoints))
   true
 }

@@ -90,3 +90,11 @@ test "input with no route doesn't pass" with scenarios {
     expect run_command("-w w -a a ''").exit_code == 1
   })
 }
+
+test "a warning doesn't stop a route from passing" with scenarios {
+  with_samples(() => {
+    ran = run_command("-w w -a a CHARL/FL240 DCT BRAVO")
+    expect ran.exit_code == 0 and ran.stdout.ends_with("Total: 1 leg, 63.9 NM\n")
+    expect ran.stderr.starts_with("1:13: warning: direct leg CHARL.EG to BRAVO.EG runs against")
+  })
+}

@@ -73,6 +73,25 @@ fn violations(stage: Stage) -> List<Diagnostic> {
   errors
 }
 
+// A direct hop isn't bound by any airway. But if it retraces segments, and none of them would allow
+// it, the dispatcher should know.
+pub fn Plan.warnings(self, charts: Charts) -> List<Diagnostic> {
+  var warnings = List<Diagnostic>()
+  for stage in @stages {
+    if stage.hop.via != :direct { continue }
+    leg = stage.legs[0]
+    objections = charts.airways.segments_joining(leg.from, leg.to)
+      .map(segment => violations(Stage { hop: stage.hop, legs: [Leg { ..leg, segment }] }))
+    if objections.any(found => found.is_empty()) { continue }
+
+    for found in objections {
+      warnings.append(found.map(each => Diagnostic { ..each, message: "direct {each.message}" }))
+    }
+  }
+
+  warnings
+}
+
 // A direction is blamed on the airway, and a band on the altitude in force, however far back that
 // was written.
 fn explain(breach: Breach, hop: Hop, leg: Leg, segment: Segment) -> Diagnostic {

@@ -1,5 +1,7 @@
 import ./helpers { blame, read_charts }
 
+const waypoints_text = "A.X 0 0\nB.X 0 1\nC.X 0 2\nD.X 0 3"
+
 // Only J1's middle segment is one-way, and it has the narrowest band.
 const airways_text = """
   J1 A.X B.X both FL050 FL400
@@ -9,7 +11,7 @@ const airways_text = """
   """
 
 fn errors_in(line: Str) -> List<Text> {
-  known = read_charts("A.X 0 0\nB.X 0 1\nC.X 0 2\nD.X 0 3", airways_text)
+  known = read_charts(waypoints_text, airways_text)
   parsed = Route.parse(line)
   _ = Plan.of(parsed, known) catch e { return e.errors.map(error => blame(line, error)) }
   []
@@ -49,3 +51,17 @@ test "every breach is reported, in the order flown" {
 }
 
 test "a direct hop has no restrictions" { expect errors_in("C/FL010 DCT B").is_empty() }
+
+fn warnings_in(line: Str) -> List<Text> {
+  known = read_charts(waypoints_text, airways_text)
+  Plan.of(Route.parse(line), known).warnings(known).map(warning => blame(line, warning))
+}
+
+test "a direct hop gets a warning if no segment that it retraces would allow it" {
+  expect warnings_in("B/FL010 DCT A") == [
+    "FL010@2: direct leg B.X to A.X at FL010 is below the band of segment J1 A.X <-> B.X "
+      + "(FL050 to FL400)",
+  ]
+  expect warnings_in("C/FL150 DCT B").size == 2
+  expect warnings_in(each("C/FL300 DCT B", "B/FL150 DCT C", "D/FL010 DCT A")).is_empty()
+}
