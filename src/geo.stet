@@ -9,9 +9,9 @@ pub type Longitude = F64 where -180.0 <= it <= 180.0
 // In degrees, with north and east positive.
 pub data Position { latitude: Latitude, longitude: Longitude }
 
-// The great-circle distance, to the nearest meter. Unlike the haversine, this formula stays
-// accurate for points on opposite sides of the Earth.
-pub fn Position.meters_to(self, other: Position) -> Int {
+// The great-circle distance. Unlike the haversine, this formula stays accurate for points on
+// opposite sides of the Earth.
+pub fn Position.meters_to(self, other: Position) -> F64 {
   from = @latitude.to_radians()
   to = other.latitude.to_radians()
   across = (other.longitude - @longitude).to_radians()
@@ -20,9 +20,7 @@ pub fn Position.meters_to(self, other: Position) -> Int {
   north = from.cos() * to.sin() - from.sin() * to.cos() * across.cos()
   up = from.sin() * to.sin() + from.cos() * to.cos() * across.cos()
   angle = east.hypot(north).atan2(up)
-  (angle * earth_radius_meters).round().to_int() else panic("the angle is between 0 and pi")
+  angle * earth_radius_meters
 }
 
-pub fn nautical_miles_text(meters: Int) -> Text {
-  (F64(meters) / meters_per_nautical_mile).to_fixed(1)
-}
+pub fn nautical_miles_text(meters: F64) -> Text { (meters / meters_per_nautical_mile).to_fixed(1) }

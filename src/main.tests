@@ -98,3 +98,23 @@ test "a warning doesn't stop a route from passing" with scenarios {
     expect ran.stderr.starts_with("1:13: warning: direct leg CHARL.EG to BRAVO.EG runs against")
   })
 }
+
+type Damaged = waypoints_file | airways_file | routes
+
+test "damaged input never crashes the command" (damaged: Damaged, position: u16, new_byte: u8?)
+    with scenarios {
+  trip = "ALPHA/FL240 L9 CHARL/30000FT UN5 FOXTR DCT HOTEL.EH DCT DELTA L9 ECHO DCT ALPHA L9 BRAVO"
+  var inputs = [sample_waypoints, sample_airways, trip].map(text => copy text.bytes)
+  edit target = inputs[Int(damaged)]
+  index = Int(position) % target.size
+  if new_byte is some(byte) { target[index] = byte } else { target.truncate(index) }
+
+  with_samples(() => {
+    write_file("w", inputs[0])
+    write_file("a", inputs[1])
+    ran = run_command("-w w -a a", input: inputs[2])
+    expect ran.exit_code is 0..=2
+    expect ran.stdout.contains("Total:") == (ran.exit_code == 0)
+    expect ran.exit_code == 0 or not ran.stderr.is_empty()
+  })
+}

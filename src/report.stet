@@ -6,7 +6,7 @@ import ./waypoints { Waypoints }
 
 pub fn leg_table(passed: Plan, known: Waypoints) -> Text {
   var lines: List<List<Text>> = [["LEG", "FROM", "TO", "VIA", "NM", "ALTITUDE"]]
-  var count = 0, total_meters = 0
+  var count = 0, total_meters = 0.0
   for stage in passed.stages {
     for leg in stage.legs {
       meters = known.meters_between(leg.from, leg.to)

@@ -8,7 +8,7 @@ import ./names { Ident }
 import ./route { Hop, Mention, Route }
 import ./waypoints { Waypoints }
 
-// Distances are rounded to meters, so two that are really equal can come out this far apart.
+// Candidates' distances are rounded to meters, so two equal ones can come out this far apart.
 const tie_meters = 1
 
 data Candidate { ident: Ident, meters: Int }
@@ -54,7 +54,12 @@ fn on_airway(idents: [Ident], hop: Hop, blamed: Span, charts: Charts) -> List<Id
 }
 
 fn choose_nearest(mention: Mention, idents: [Ident], previous: Ident, known: Waypoints) -> Ident {
-  measured = idents.map(ident => Candidate { ident, meters: known.meters_between(previous, ident) })
+  measured = idents.map(ident => {
+    meters = known.meters_between(previous, ident).round().to_int()
+      else panic("a distance is at most half the Earth")
+    Candidate { ident, meters }
+  })
+
   tied = nearest(measured)
   [winner] = tied else fail unsettled_tie(mention, tied, previous, known)
   winner.ident
@@ -87,7 +92,7 @@ fn unsettled_tie(
   known: Waypoints,
 ) -> Diagnostic {
   listed = tied.map(candidate => {
-    describe(candidate.ident, known) + ["{nautical_miles_text(candidate.meters)} NM"]
+    describe(candidate.ident, known) + ["{nautical_miles_text(F64(candidate.meters))} NM"]
   })
 
   unsettled(mention, "they're equally near to {previous}", listed)

@@ -59,6 +59,6 @@ pub fn Waypoints.position(self, ident: Ident) -> Position {
   @by_ident.get(ident)?.position else panic("an Ident is checked against this file as it's read")
 }
 
-pub fn Waypoints.meters_between(self, from: Ident, to: Ident) -> Int {
+pub fn Waypoints.meters_between(self, from: Ident, to: Ident) -> F64 {
   @position(from).meters_to(@position(to))
 }

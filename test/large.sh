@@ -1,0 +1,40 @@
+#!/bin/sh
+set -e
+# Runs the built program on about as many waypoints as the world has. They form one airway, with a
+# single one-way segment in the middle.
+count=300000
+awk -v n=$count 'BEGIN { for (i = 0; i <= n; i++) printf "P%d.X 0 %.4f\n", i, i / 2000 }' > waypoints
+awk -v n=$count 'BEGIN {
+  for (i = n; i > 0; i--)
+    printf "J1 P%d.X P%d.X %s FL100 FL400\n", i - 1, i, (i == n / 2 ? "oneway" : "both")
+}' > airways
+
+# Runs the program, saves what it prints in the files out and err, and checks its exit code.
+expect_exit() {
+  expected=$1
+  shift
+  code=0
+  "$PROGRAM" -w waypoints -a airways "$@" > out 2> err || code=$?
+  [ "$code" = "$expected" ] || { echo "$*: exit code $code, not $expected: $(head err)"; exit 1; }
+}
+
+expect_lines() {
+  found=$(grep -cF -- "$3" "$2" || true)
+  [ "$found" = "$1" ] || { echo "$2 has $found lines with '$3', not $1"; exit 1; }
+}
+
+expect_exit 0 "P0/FL200 J1 P$count"
+expect_lines $count out FL200
+
+# 150 degrees of the equator.
+expect_lines 1 out "legs, 9006.1 NM"
+
+expect_exit 1 "P$count/FL200 J1 P0"
+expect_lines 1 err "error:"
+expect_lines 1 err "runs against the one-way segment J1 P149999.X -> P150000.X"
+[ ! -s out ]
+
+# A route of 100,000 tokens, with an error in every hop.
+awk 'BEGIN { printf "P0/FL050"; for (i = 1; i <= 50000; i++) printf " J1 P%d", i }' > route
+expect_exit 1 < route
+expect_lines 50000 err "is below the band"
