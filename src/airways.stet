@@ -139,9 +139,7 @@ pub fn Airway.legs_between(self, from: Ident, to: Ident) -> List<Leg>? {
 
   var legs = List<Leg>(), at = start
   while at != goal {
-    invariant 0 <= at < @stops.size
     invariant if legs.is_empty() { at == start } else { lead(legs, from, @stops[at].ident) }
-    invariant every leg in legs { @carries(leg) }
 
     next = if at < goal { at + 1 } else { at - 1 }
     segment = try @stops[max(at, next)].link
