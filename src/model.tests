@@ -1,9 +1,8 @@
-// Compares the interpreter, from text to table, with a plain model of the spec on small worlds.
+// Compares all that the command prints, and its exit code, with a plain model of the spec on small
+// worlds. The model calls none of the program's code.
 import random { Rng }
-import ./helpers { read_charts }
-import ./plan { Plan }
-import ./report
-import ./route { Route }
+import server/scenarios { run_command, write_file }
+import ./main
 
 // Coordinates are in millionths of a degree.
 data Point { name: Text, region: Text, north: Int, east: Int }
@@ -17,8 +16,10 @@ data Fix { name: Text, region: Text?, token: Token, change: Change? }
 data Change { height: Height, token: Token }
 data Token { text: Text, start: Int }
 
-// Tokens are given by their offsets, and segments by their lines.
-type Outcome = passed(List<Text>) | ambiguous(Int) | stopped(Int) | breached(List<(Int, Int)>)
+// A route with no table was refused, and its remarks are errors. Otherwise they're warnings.
+data Outcome { table: List<Text> = [], remarks: List<Remark> = [] }
+data Remark { token: Token, message: Text, notes: List<Text> = [] }
+data Flown { from: Point, to: Point, via: Token, cruise: Change, edge: Int? }
 
 // Ties are common in all but `anywhere`. In `huddle`, distances differ by only a few meters.
 type Layout = equator | date_line | pole | huddle | anywhere
@@ -78,14 +79,26 @@ fn Trip.write(edit self, edit rng: Rng, separators: [Str], text: Str) -> Token {
   token
 }
 
-// Now and then it names a waypoint, a region or an airway that no world has.
-fn random_trip(edit rng: Rng) -> Trip {
+// Now and then it's a name or a region that no world has.
+fn random_name(edit rng: Rng) -> (Text, Text?) {
+  name = if rng.below(100) == 0 { "F" } else { ["A", "B", "C", "D", "E"][rng.below(5)] }
+  (name, if rng.below(5) == 0 { ["X", "X", "Y", "Z"][rng.below(4)] } else { none })
+}
+
+// Some routes shuttle between the ends of one edge, since few others would earn a warning.
+fn random_trip(edit rng: Rng, world: World) -> Trip {
   gaps = [" ", "  ", "\t"]
   hops = 1 + rng.below(3)
+  shuttle = if rng.below(3) == 0 { world.edges.first() } else { none }
   var trip = Trip {}
   for at in 0..=hops {
-    name = if rng.below(100) == 0 { "F" } else { ["A", "B", "C", "D", "E"][rng.below(5)] }
-    region: Text? = if rng.below(5) == 0 { ["X", "X", "Y", "Z"][rng.below(4)] } else { none }
+    end = shuttle.map(edge => if (at + hops) % 2 == 0 { edge.from } else { edge.to })
+    (name, region): (Text, Text?) = if end is some(point) {
+      (point.name, point.region)
+    } else {
+      random_name(edit rng)
+    }
+
     written = name + (region.map(label => ".{label}") else "")
     token = trip.write(edit rng, if at == 0 { ["", "", " "] } else { gaps }, written)
 
@@ -98,7 +111,7 @@ fn random_trip(edit rng: Rng) -> Trip {
 
     trip.fixes.push(Fix { name, region, token, change })
     if at == hops { break }
-    via = if rng.below(100) == 0 { "J3" } else { ["J1", "J2", "DCT"][rng.below(3)] }
+    via = if rng.below(40) == 0 { "J3" } else { ["J1", "J2", "DCT"][rng.below(3)] }
     via_token = trip.write(edit rng, gaps, via)
     trip.vias.push(via_token)
   }
@@ -145,65 +158,139 @@ fn World.search(self, via: Str, from: Point, to: Point, came_by: Int) -> List<(I
   none
 }
 
-fn model(world: World, trip: Trip) -> Outcome {
-  var chosen = List<Point>()
-  for at, fix in trip.fixes {
-    reached = world.points.filter(point => {
-      point.name == fix.name
-        and (fix.region is none or fix.region == point.region)
-        and (at == 0 or world.is_on(point, trip.vias[at - 1].text))
-    })
+fn World.check_airway(self, via: Token) {
+  if not @points.any(point => @is_on(point, via.text)) {
+    fail Remark { token: via, message: "there's no airway {via.text}" }
+  }
+}
 
-    if reached.is_empty() { return :stopped(fix.token.start) }
-    fits = reached.filter(point => at == trip.vias.size or world.is_on(point, trip.vias[at].text))
-    if fits.is_empty() { return :stopped(trip.vias[at].start) }
+fn World.keep_on(self, points: [Point], via: Token, blamed: Token) -> List<Point> {
+  @check_airway(via)
+  kept = points.filter(point => @is_on(point, via.text))
+  if not kept.is_empty() { return kept }
+  listed = points.map(point => point.id()).join(" or ")
+  fail Remark { token: blamed, message: "{via.text} doesn't pass through {listed}" }
+}
 
-    best = fits.filter(point => {
-      here = chosen.last() else return true
-      fits.all(other => here.meters_to(point).round() <= here.meters_to(other).round() + 1.0)
-    })
-
-    if best.size > 1 { return :ambiguous(fix.token.start) }
-    chosen.push(best[0])
+fn choose(world: World, trip: Trip, at: Int, previous: Point?) -> Point {
+  Fix { name, region, token, .. } = trip.fixes[at]
+  var fits =
+    world.points.filter(point => point.name == name and (region is none or region == point.region))
+  if fits.is_empty() {
+    fail Remark { token, message: "there's no waypoint {token.text}" }
   }
 
-  fly(world, trip, chosen)
+  if at > 0 { fits = world.keep_on(fits, trip.vias[at - 1], token) }
+  if trip.vias.get(at) is some(via) { fits = world.keep_on(fits, via, via) }
+
+  best = fits.filter(point => {
+    here = previous else return true
+    fits.all(other => here.meters_to(point).round() <= here.meters_to(other).round() + 1.0)
+  })
+
+  if best.size == 1 { return best[0] }
+
+  var notes: List<Text> = ["write one of these instead:"]
+  for point in best {
+    distance = previous.map(here => " {miles(here.meters_to(point).round())} NM") else ""
+    (north, east) = (degrees(point.north), degrees(point.east))
+    notes.push("{point.id()} {north.to_fixed(4)} {east.to_fixed(4)}{distance}")
+  }
+
+  reason =
+    previous.map(here => "they're equally near to {here.id()}") else "there's no previous position"
+  fail Remark { token, message: "{name} could be {best.size} waypoints, and {reason}", notes }
 }
 
 // The last change that's written at or before the start of the hop.
 fn Trip.cruise(self, hop: Int) -> Change { @fixes[hop].change else @cruise(hop - 1) }
 
-fn fly(world: World, trip: Trip, chosen: [Point]) -> Outcome {
-  var legs = List<Text>(), breaches = List<(Int, Int)>()
+fn fly(world: World, trip: Trip) -> List<Flown> {
+  var chosen = List<Point>(), legs = List<Flown>()
+  for at in 0..trip.fixes.size { chosen.push(choose(world, trip, at, chosen.last())) }
+
   for at, via in trip.vias {
-    Change { height, token } = trip.cruise(at)
-    var here = chosen[at]
-    if here == chosen[at + 1] { return :stopped(trip.fixes[at + 1].token.start) }
+    (from, to, cruise) = (chosen[at], chosen[at + 1], trip.cruise(at))
+    if from == to {
+      fail Remark { token: trip.fixes[at + 1].token, message: "the route is already at {to.id()}" }
+    }
+
     if via.text == "DCT" {
-      legs.push(leg_row(legs.size + 1, here, chosen[at + 1], via.text, height))
+      legs.push(Flown { from, to, via, cruise, edge: none })
       continue
     }
 
-    path = world.search(via.text, here, chosen[at + 1], -1) else return :stopped(via.start)
+    gap = "{via.text} has a gap between {from.id()} and {to.id()}"
+    path = world.search(via.text, from, to, -1) else fail Remark { token: via, message: gap }
+    var here = from
     for (index, next) in path {
-      edge = world.edges[index]
-      if edge.is_one_way and next == edge.from { breaches.push((via.start, index + 1)) }
-      if not edge.low.feet <= height.feet <= edge.high.feet {
-        breaches.push((token.start, index + 1))
-      }
-
-      legs.push(leg_row(legs.size + 1, here, next, via.text, height))
+      legs.push(Flown { from: here, to: next, via, cruise, edge: index })
       here = next
     }
   }
 
-  if breaches.is_empty() { :passed(legs) } else { :breached(breaches) }
+  legs
 }
 
-fn leg_row(number: Int, from: Point, to: Point, via: Str, height: Height) -> Text {
-  miles = from.meters_to(to) / 1852.0
-  "{number} {from.id()} {to.id()} {via} {miles.to_fixed(1)} {height.shown}"
+// What the edge at `index` has against the leg.
+fn World.objections(self, index: Int, leg: Flown) -> List<Remark> {
+  edge = @edges[index]
+  Change { height, token } = leg.cruise
+  flown = "{if leg.edge is none { "direct leg" } else { "leg" }} {leg.from.id()} to {leg.to.id()}"
+  arrow = if edge.is_one_way { "->" } else { "<->" }
+  segment = "segment {edge.airway} {edge.from.id()} {arrow} {edge.to.id()}"
+  band = "the band of {segment} ({edge.low.shown} to {edge.high.shown})"
+  notes: List<Text> = ["the segment is on line {index + 1} of the airways file"]
+
+  var found = List<Remark>()
+  if edge.is_one_way and leg.to == edge.from {
+    found.push(Remark {
+      token: leg.via,
+      message: "{flown} runs against the one-way {segment}",
+      notes,
+    })
+  }
+
+  if not edge.low.feet <= height.feet <= edge.high.feet {
+    side = if height.feet < edge.low.feet { "below" } else { "above" }
+    found.push(Remark { token, message: "{flown} at {height.shown} is {side} {band}", notes })
+  }
+
+  found
 }
+
+// Warnings come in the order that the file first names their airways.
+fn World.warnings(self, leg: Flown) -> List<Remark> {
+  if leg.edge is not none { return [] }
+  var retraced = List<Int>()
+  for index, edge in @edges {
+    ends = [edge.from, edge.to]
+    if ends.has(leg.from) and ends.has(leg.to) { retraced.push(index) }
+  }
+
+  if retraced.any(index => @objections(index, leg).is_empty()) { return [] }
+  retraced.sort_by(index => @edges[index].airway != @edges[0].airway)
+  retraced.flat_map(index => @objections(index, leg))
+}
+
+fn model(world: World, trip: Trip) -> Outcome {
+  legs = fly(world, trip) catch e { return Outcome { remarks: [e] } }
+  errors = legs.flat_map(leg => leg.edge.map(index => world.objections(index, leg)) else [])
+  if not errors.is_empty() { return Outcome { remarks: errors } }
+
+  var table: List<Text> = ["LEG FROM TO VIA NM ALTITUDE"]
+  for index, leg in legs {
+    Flown { from, to, via, cruise, .. } = leg
+    distance = miles(from.meters_to(to))
+    table.push("{index + 1} {from.id()} {to.id()} {via.text} {distance} {cruise.height.shown}")
+  }
+
+  total = miles(legs.sum(leg => leg.from.meters_to(leg.to)))
+  table.push("Total: {legs.size} {if legs.size == 1 { "leg" } else { "legs" }}, {total} NM")
+  Outcome { table, remarks: legs.flat_map(leg => world.warnings(leg)) }
+}
+
+fn miles(meters: F64) -> Text { (meters / 1852.0).to_fixed(1) }
 
 fn Point.row(self) -> Text {
   "{@id()} {degrees(@north).to_fixed(6)} {degrees(@east).to_fixed(6)}"
@@ -214,45 +301,84 @@ fn Edge.row(self) -> Text {
   "{@airway} {@from.id()} {@to.id()} {direction} {@low.written} {@high.written}"
 }
 
-fn interpret(world: World, trip: Trip) -> Outcome {
-  known = read_charts(
-    world.points.map(point => point.row()).join("\n"),
-    world.edges.map(edge => edge.row()).join("\n"),
-  )
-  parsed = Route.parse(trip.line)
-  approved = Plan.of(parsed, known) catch e {
-    first = e.errors[0]
-    if first.message.contains("could be") { return :ambiguous(first.span.start) }
-    if not first.message.starts_with("leg") { return :stopped(first.span.start) }
-    return :breached(e.errors.map(error => {
-      (error.span.start, error.notes[0].words().filter_map(word => word.to_int())[0])
-    }))
-  }
-
-  lines =
-    report.leg_table(approved, known.waypoints).lines().map(line => line.words().list().join(" "))
-  :passed(lines[1..lines.size - 1])
+fn Outcome.stdout(self, trip: Trip, line: Int) -> List<Text> {
+  var lines: List<Text> = ["Line {line}: {squeezed(trip.line)}"]
+  if @table.is_empty() { lines.push("Refused") } else { lines.extend(@table) }
+  lines
 }
 
-test "the interpreter agrees with the model, on plenty of each outcome" {
-  set_time_limit(120s)
-  var counts = [0; 4]
-  for seed in 0..7500 {
-    var rng = random.new(u64(seed))
-    world = random_world(edit rng, Layout.all[seed % Layout.all.size])
-    trip = random_trip(edit rng)
-    expected = model(world, trip)
-    expect (seed, interpret(world, trip)) == (seed, expected)
-
-    kind = match expected {
-      :passed(_) => 0
-      :ambiguous(_) => 1
-      :stopped(_) => 2
-      :breached(_) => 3
-    }
-
-    counts[kind] += 1
+fn Outcome.stderr(self, trip: Trip, line: Int) -> List<Text> {
+  label = if @table.is_empty() { "error" } else { "warning" }
+  var lines = List<Text>()
+  for remark in @remarks {
+    Token { text, start } = remark.token
+    lines.push("{line}:{start + 1}: {label}: {remark.message}")
+    lines.push(squeezed(trip.line))
+    lines.push(" ".repeat(start + 2) + "^".repeat(text.size))
+    lines.extend(remark.notes)
   }
 
-  for count in counts { expect count >= 300 }
+  lines
+}
+
+fn squeezed(line: Str) -> Text { line.words().list().join(" ") }
+
+// The padding of tables is left to the examples in other files, but a pointer's matters.
+fn unpadded(output: Str) -> List<Text> {
+  output.lines()
+    .filter(line => not line.is_empty())
+    .map(line => if line.ends_with("^") { "{line}" } else { squeezed(line) })
+}
+
+const routes_per_world = 3
+
+// Each of these has to come up often, or the comparison would say little about it.
+const kinds_of_outcome: List<Text> = [
+  "Total:",
+  "error: there's no waypoint",
+  "error: there's no airway",
+  "doesn't pass through",
+  "there's no previous position",
+  "they're equally near",
+  "the route is already at",
+  "has a gap",
+  "error: leg",
+  "warning: direct leg",
+  "runs against",
+  "is below",
+  "is above",
+]
+
+// Runs the command on a world and its routes, and returns all that it printed.
+fn compare(seed: Int) -> Text {
+  var rng = random.new(u64(seed))
+  world = random_world(edit rng, Layout.all[seed % Layout.all.size])
+  write_file("w", world.points.map(point => point.row()).join("\n"))
+  write_file("a", world.edges.map(edge => edge.row()).join("\n"))
+
+  var input = "", stdout = List<Text>(), stderr = List<Text>(), exit_code = 0
+  for line in 1..=routes_per_world {
+    trip = random_trip(edit rng, world)
+    expected = model(world, trip)
+    input += "{trip.line}\n"
+    stdout.extend(expected.stdout(trip, line))
+    stderr.extend(expected.stderr(trip, line))
+    if expected.table.is_empty() { exit_code = 1 }
+  }
+
+  ran = run_command("-w w -a a", input: input)
+  expect (seed, unpadded(ran.stdout)) == (seed, stdout)
+  expect (seed, unpadded(ran.stderr)) == (seed, stderr)
+  expect (seed, ran.exit_code) == (seed, exit_code)
+  ran.stdout + ran.stderr
+}
+
+test "the command agrees with the model, on plenty of each outcome" with scenarios {
+  set_time_limit(120s)
+  scenarios.run(main.main, autostart: false, () => {
+    var printed = List<Text>()
+    for seed in 0..5000 { printed.push(compare(seed)) }
+    rare = kinds_of_outcome.filter(kind => printed.count(text => text.contains(kind)) < 300)
+    expect rare == []
+  })
 }
