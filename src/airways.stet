@@ -31,10 +31,10 @@ type Junctions = Map<Ident, List<Int>>
 
 pub fn Airways.parse(text: Str, known: Waypoints) -> Airways {
   var groups = Map<Text, List<Segment>>()
-  rows.for_each(text, row => {
+  for row in rows.of(text) {
     segment = Segment.parse(row, known)
     groups.get_or_insert(segment.airway, []).push(segment)
-  })
+  }
 
   var by_name = Map<Text, Airway>()
   for name, segments in groups { by_name[name] = Airway.link(name, segments) }

@@ -9,6 +9,17 @@ pub data Ident { name: Text, region: Text }
 // A waypoint as a route names it. Without a region, it may fit several.
 pub data Reference { name: Text, region: Text? }
 
+// Whether the waypoint has the name that's written, and the region if there is one.
+pub spec fn Reference.fits(self, ident: Ident) -> Bool {
+  ident.name == @name and (@region is none or @region == ident.region)
+}
+
+pub spec fn are_distinct(idents: [Ident]) -> Bool {
+  every j in 0..idents.size {
+    every i in 0..j { idents[i] != idents[j] }
+  }
+}
+
 pub fn parse_name(word: Str) -> Text? {
   if word.is_empty() or not word.bytes.all(c => c.is_letter() or c.is_digit()) { return none }
   name = word.upper_ascii()

@@ -6,9 +6,13 @@ pub data BadRow { line: Int, message: Text }
 
 pub fn Row.problem(self, message: Str) -> BadRow { BadRow { line: @line, message } }
 
-pub fn for_each<E>(text: Str, handle: fn(Row) fails E) {
+// Every line that has more than a comment.
+pub fn of(text: Str) -> List<Row> {
+  var found = List<Row>()
   for index, line in text.trim_prefix("\u{feff}").lines() {
     fields = line.cut('#').0.words().list()
-    if not fields.is_empty() { handle(Row { line: index + 1, fields }) }
+    if not fields.is_empty() { found.push(Row { line: index + 1, fields }) }
   }
+
+  found
 }

@@ -1,6 +1,6 @@
 // The waypoints file.
 import ./geo { Latitude, Longitude, Position }
-import ./names { Ident, Reference }
+import ./names { Ident, Reference, are_distinct }
 import ./rows { Row }
 
 pub data Waypoint { ident: Ident, position: Position, line: Int }
@@ -9,21 +9,44 @@ pub type Waypoints {
   by_ident: Map<Ident, Waypoint> = Map(),
   by_name: Map<Text, List<Ident>> = Map(),
 }
+  // by_name has each waypoint once, under its own name, and has nothing else.
+  claim every ident, _ in @by_ident {
+    @by_name.get(ident.name) is some(namesakes) and namesakes.has(ident)
+  }
+  claim every name, namesakes in @by_name {
+    are_distinct(namesakes)
+      and every ident in namesakes { ident.name == name and @by_ident.has(ident) }
+  }
 
 pub fn Waypoints.parse(text: Str) -> Waypoints {
+  // Every row is kept with its own position, and no waypoint is made up.
+  claim if succeeds {
+    every row in rows.of(text) {
+      parse_waypoint(row) returns waypoint and result.by_ident.get(waypoint.ident) == waypoint
+    }
+  }
+
+  claim if succeeds { result.by_ident.size == rows.of(text).size }
+
   var waypoints = Waypoints {}
-  rows.for_each(text, row => {
+  for row in rows.of(text) {
     waypoint = parse_waypoint(row)
-    ident = waypoint.ident
-    if waypoints.by_ident.get(ident) is some(earlier) {
-      fail row.problem("{ident} is already on line {earlier.line}")
+    if waypoints.by_ident.get(waypoint.ident) is some(earlier) {
+      fail row.problem("{waypoint.ident} is already on line {earlier.line}")
     }
 
-    waypoints.by_name.get_or_insert(ident.name, []).push(ident)
-    waypoints.by_ident[ident] = waypoint
-  })
+    waypoints.add(waypoint)
+  }
 
   waypoints
+}
+
+fn Waypoints.add(edit self, take waypoint: Waypoint) {
+  proved require not @by_ident.has(waypoint.ident)
+
+  ident = waypoint.ident
+  @by_name.get_or_insert(ident.name, []).push(ident)
+  @by_ident[ident] = waypoint
 }
 
 fn parse_waypoint(row: Row) -> Waypoint {
@@ -47,6 +70,9 @@ pub fn Waypoints.has(self, ident: Ident) -> Bool { @by_ident.has(ident) }
 
 // Every waypoint that the reference could mean, in the file's order.
 pub fn Waypoints.matching(self, reference: Reference) -> List<Ident> {
+  claim every ident: Ident { result.has(ident) == (@has(ident) and reference.fits(ident)) }
+  claim are_distinct(result)
+
   if reference.region is some(region) {
     ident = Ident { name: reference.name, region }
     return if @has(ident) { [ident] } else { [] }
