@@ -4,7 +4,7 @@ import unicode
 import ./charts { Charts }
 import ./diagnostic { Diagnostic, Span }
 import ./geo { nautical_miles_text }
-import ./names { Ident }
+import ./names { Ident, are_distinct }
 import ./route { Hop, Mention, Route }
 import ./waypoints { Waypoints }
 
@@ -13,24 +13,100 @@ const tie_meters = 1
 
 data Candidate { ident: Ident, meters: Int }
 
+// A name in a route, with the hops on either side of it.
+pub data Fix { mention: Mention, arriving: Hop?, leaving: Hop? }
+
+// Fix 0 is the route's first waypoint, and fix `at` ends hop `at - 1`.
+pub spec fn fix_at(route: Route, at: Int) -> Fix {
+  arriving = route.hops.get(at - 1)
+  Fix { mention: arriving?.to else route.start, arriving, leaving: route.hops.get(at) }
+}
+
+// Whether the waypoint has the name and region written, and is on the adjoining airways.
+pub spec fn Fix.could_mean(self, ident: Ident, charts: Charts) -> Bool {
+  charts.waypoints.has(ident)
+    and @mention.reference.fits(ident)
+    and is_on(ident, @arriving, charts)
+    and is_on(ident, @leaving, charts)
+}
+
+spec fn is_on(ident: Ident, hop: Hop?, charts: Charts) -> Bool {
+  some(:airway(name)) = hop?.via else return true
+  charts.airways.by_name.get(name) is some(airway) and airway.has(ident)
+}
+
+// The rule for shared names: any other candidate is more than a meter farther from the previous
+// position. With no previous position, there can't be another.
+pub spec fn Fix.means(self, ident: Ident, previous: Ident?, charts: Charts) -> Bool {
+  @could_mean(ident, charts) and every other: Ident {
+    if other != ident and @could_mean(other, charts) {
+      previous is some(here) and is_nearer(ident, other, here, charts.waypoints)
+    }
+  }
+}
+
+spec fn is_nearer(ident: Ident, other: Ident, here: Ident, known: Waypoints) -> Bool {
+  known.whole_meters(here, ident) is some(near)
+    and known.whole_meters(here, other) is some(far)
+    and far > near + 1
+}
+
+// Whether these are the waypoints that the route's names mean, in order.
+pub spec fn are_meant(points: [Ident], route: Route, charts: Charts) -> Bool {
+  points.size == route.hops.size + 1
+    and every at, point in points { fix_at(route, at).means(point, points.get(at - 1), charts) }
+}
+
 // Returns the route's first waypoint, and then the one at the end of each hop.
 pub fn resolve(route: Route, charts: Charts) -> List<Ident> {
-  claim if succeeds { result.size == route.hops.size + 1 }
+  claim if succeeds { are_meant(result, route, charts) }
 
-  starts = candidates(route.start, none, route.hops.first(), charts)
-  [start] = starts else fail unsettled_start(route.start, starts, charts.waypoints)
+  // It never refuses a route whose names are settled.
+  claim every points: List<Ident> {
+    if are_meant(points, route, charts) { succeeds and result == points }
+  }
 
-  var points: List<Ident> = [start]
+  first = Fix { mention: route.start, arriving: none, leaving: route.hops.first() }
+  var points: List<Ident> = [settle(first, none, charts)]
   for at, hop in route.hops {
-    found = candidates(hop.to, hop, route.hops.get(at + 1), charts)
-    points.push(choose_nearest(hop.to, found, points[at], charts.waypoints))
+    invariant points.size == at + 1
+    invariant every i, point in points { fix_at(route, i).means(point, points.get(i - 1), charts) }
+    invariant every meant: List<Ident> {
+      if are_meant(meant, route, charts) { points == meant[..at + 1] }
+    }
+
+    fix = Fix { mention: hop.to, arriving: hop, leaving: route.hops.get(at + 1) }
+    points.push(settle(fix, points[at], charts))
   }
 
   points
 }
 
+fn settle(fix: Fix, previous: Ident?, charts: Charts) -> Ident {
+  claim if succeeds { fix.means(result, previous, charts) }
+  claim every ident: Ident {
+    if fix.means(ident, previous, charts) { succeeds and result == ident }
+  }
+
+  found = candidates(fix, charts)
+  if previous is some(here) {
+    return choose_nearest(fix.mention, found, here, charts.waypoints)
+  }
+
+  [only] = found else fail unsettled_start(fix.mention, found, charts.waypoints)
+  only
+}
+
 // The waypoints that fit the name, and are on the airways before and after it.
-fn candidates(mention: Mention, arriving: Hop?, leaving: Hop?, charts: Charts) -> List<Ident> {
+fn candidates(fix: Fix, charts: Charts) -> List<Ident> {
+  claim succeeds == any ident: Ident { fix.could_mean(ident, charts) }
+  claim if succeeds {
+    every ident: Ident { result.has(ident) == fix.could_mean(ident, charts) }
+  }
+
+  claim if succeeds { result.size > 0 and are_distinct(result) }
+
+  Fix { mention, arriving, leaving } = fix
   var found = charts.waypoints.matching(mention.reference)
   if found.is_empty() {
     fail mention.span.problem("there's no waypoint {mention.reference}")
@@ -43,6 +119,16 @@ fn candidates(mention: Mention, arriving: Hop?, leaving: Hop?, charts: Charts) -
 }
 
 fn on_airway(idents: [Ident], hop: Hop, blamed: Span, charts: Charts) -> List<Ident> {
+  proved require idents.size > 0 and are_distinct(idents)
+  claim succeeds == any ident in idents { is_on(ident, hop, charts) }
+  claim if succeeds {
+    every ident: Ident {
+      result.has(ident) == (idents.has(ident) and is_on(ident, hop, charts))
+    }
+  }
+
+  claim if succeeds { result.size > 0 and are_distinct(result) }
+
   :airway(name) = hop.via else return idents
   airway = charts.airway(name, hop.via_span)
   kept = idents.filter(ident => airway.has(ident))
@@ -53,14 +139,43 @@ fn on_airway(idents: [Ident], hop: Hop, blamed: Span, charts: Charts) -> List<Id
   kept
 }
 
+spec fn is_nearest(ident: Ident, idents: [Ident], here: Ident, known: Waypoints) -> Bool {
+  idents.has(ident)
+    and every other in idents { other == ident or is_nearer(ident, other, here, known) }
+}
+
 fn choose_nearest(mention: Mention, idents: [Ident], previous: Ident, known: Waypoints) -> Ident {
+  proved require are_distinct(idents)
+  claim if succeeds { is_nearest(result, idents, previous, known) }
+  claim every ident in idents {
+    if is_nearest(ident, idents, previous, known) { succeeds and result == ident }
+  }
+
   measured = idents.map(ident => {
-    meters = known.meters_between(previous, ident).round().to_int()
-      else panic("a distance is at most half the Earth")
+    meters = known.whole_meters(previous, ident) else panic("a distance is at most half the Earth")
     Candidate { ident, meters }
   })
 
+  prove measured.map(candidate => candidate.ident) == idents
   tied = nearest(measured)
+  prove if tied.size > 1 {
+    tied[0].ident != tied[1].ident and tied.has(tied[0]) and tied.has(tied[1])
+  }
+
+  prove every each in tied { measured.has(each) }
+  prove every each in tied {
+    idents.has(each.ident) and known.whole_meters(previous, each.ident) == each.meters
+  }
+
+  prove every at, ident in idents {
+    measured[at].ident == ident and known.whole_meters(previous, ident) == measured[at].meters
+  }
+
+  prove every each in tied {
+    every ident in idents { not is_nearer(ident, each.ident, previous, known) }
+  }
+
+  prove idents.size == 0 or tied.size > 0
   [winner] = tied else fail unsettled_tie(mention, tied, previous, known)
   winner.ident
 }
@@ -75,6 +190,11 @@ fn nearest(measured: [Candidate]) -> List<Candidate> {
   claim if result is [winner] {
     measured.has(winner)
       and every other in measured { other == winner or other.meters > winner.meters }
+  }
+
+  // No candidate is listed twice, so none ties with itself.
+  claim if are_distinct(measured.map(candidate => candidate.ident)) {
+    are_distinct(result.map(candidate => candidate.ident))
   }
 
   best = measured.min_by(candidate => candidate.meters) else return []

@@ -88,3 +88,8 @@ pub fn Waypoints.position(self, ident: Ident) -> Position {
 pub fn Waypoints.meters_between(self, from: Ident, to: Ident) -> F64 {
   @position(from).meters_to(@position(to))
 }
+
+// The distance that namesakes are compared by. It's optional so that claims can use it.
+pub fn Waypoints.whole_meters(self, from: Ident, to: Ident) -> Int? {
+  @meters_between(from, to).round().to_int()
+}
