@@ -82,10 +82,52 @@ pub fn resolve(route: Route, charts: Charts) -> List<Ident> {
   points
 }
 
+// Whether the waypoint is a candidate, and no other is more than a meter nearer.
+spec fn Fix.is_unbeaten(self, ident: Ident, here: Ident, charts: Charts) -> Bool {
+  @could_mean(ident, charts) and every other: Ident {
+    not (@could_mean(other, charts) and is_nearer(other, ident, here, charts.waypoints))
+  }
+}
+
+// The airway that leaves a waypoint is blamed if it's what rules out the last candidate. Otherwise
+// the name is, unless the airway before it doesn't exist.
+spec fn is_blamed(span: Span, fix: Fix, charts: Charts) -> Bool {
+  is_reached = any ident: Ident { Fix { ..fix, leaving: none }.could_mean(ident, charts) }
+  if is_reached and not any ident: Ident { fix.could_mean(ident, charts) } {
+    span == fix.leaving?.via_span
+  } else {
+    span == fix.mention.span
+      or (is_unknown(fix.arriving, charts) and span == fix.arriving?.via_span)
+  }
+}
+
+spec fn is_unknown(hop: Hop?, charts: Charts) -> Bool {
+  hop?.via is some(:airway(name)) and not charts.airways.by_name.has(name)
+}
+
 fn settle(fix: Fix, previous: Ident?, charts: Charts) -> Ident {
   claim if succeeds { fix.means(result, previous, charts) }
   claim every ident: Ident {
     if fix.means(ident, previous, charts) { succeeds and result == ident }
+  }
+
+  claim if fails error { is_blamed(error.span, fix, charts) }
+
+  // A name that has candidates is only refused with a list of them, which has just those that tie.
+  claim if fails and any ident: Ident { fix.could_mean(ident, charts) } {
+    unsettled_start called or unsettled_tie called
+  }
+
+  claim before unsettled_start(_, shown, _) {
+    previous is none
+      and shown.size > 1
+      and every ident: Ident { shown.has(ident) == fix.could_mean(ident, charts) }
+  }
+
+  claim before unsettled_tie(_, shown, here, _) {
+    previous == here and shown.size > 1 and every ident: Ident {
+      shown.any(candidate => candidate.ident == ident) == fix.is_unbeaten(ident, here, charts)
+    }
   }
 
   found = candidates(fix, charts)
@@ -105,6 +147,7 @@ fn candidates(fix: Fix, charts: Charts) -> List<Ident> {
   }
 
   claim if succeeds { result.size > 0 and are_distinct(result) }
+  claim if fails error { is_blamed(error.span, fix, charts) }
 
   Fix { mention, arriving, leaving } = fix
   var found = charts.waypoints.matching(mention.reference)
@@ -128,6 +171,9 @@ fn on_airway(idents: [Ident], hop: Hop, blamed: Span, charts: Charts) -> List<Id
   }
 
   claim if succeeds { result.size > 0 and are_distinct(result) }
+  claim if fails error {
+    error.span == if is_unknown(hop, charts) { hop.via_span } else { blamed }
+  }
 
   :airway(name) = hop.via else return idents
   airway = charts.airway(name, hop.via_span)
@@ -145,7 +191,16 @@ spec fn is_nearest(ident: Ident, idents: [Ident], here: Ident, known: Waypoints)
 }
 
 fn choose_nearest(mention: Mention, idents: [Ident], previous: Ident, known: Waypoints) -> Ident {
-  proved require are_distinct(idents)
+  proved require idents.size > 0 and are_distinct(idents)
+  claim if fails error { error.span == mention.span and unsettled_tie called }
+  claim before unsettled_tie(_, shown, here, _) {
+    here == previous and shown.size > 1 and every ident: Ident {
+      shown.any(candidate => candidate.ident == ident)
+        == (idents.has(ident)
+          and every other in idents { not is_nearer(other, ident, previous, known) })
+    }
+  }
+
   claim if succeeds { is_nearest(result, idents, previous, known) }
   claim every ident in idents {
     if is_nearest(ident, idents, previous, known) { succeeds and result == ident }
@@ -219,6 +274,8 @@ fn unsettled_tie(
 }
 
 fn unsettled(mention: Mention, reason: Str, listed: [List<Text>]) -> Diagnostic {
+  claim result.span == mention.span
+
   var notes: List<Text> = ["write one of these instead:"]
   for line in unicode.format_table(listed, [:left, :right, :right, :right]).lines() {
     notes.push("  {line}")
