@@ -19,8 +19,15 @@ pub type Airway {
   places: Map<Ident, Size> = Map(),
 }
   claim every ident, at in @places { at < @stops.size and @stops[at].ident == ident }
-  claim every at in 1..@stops.size {
-    if @stops[at].link is some(segment) { segment.joins(@stops[at - 1].ident, @stops[at].ident) }
+  claim every at, stop in @stops { @places.get(stop.ident) == at }
+  claim every at, stop in @stops {
+    if stop.link is some(segment) {
+      at > 0 and segment.joins(@stops[at - 1].ident, stop.ident) and segment.airway == @name
+    }
+  }
+  // No chain is a lone stop.
+  claim every at, stop in @stops {
+    stop.link is not none or @stops.get(at + 1)?.link is not none
   }
 
 // `link` joins the stop to the one before it, and is none at the start of a chain.
@@ -30,14 +37,59 @@ type Stop { ident: Ident, link: Segment? }
 type Junctions = Map<Ident, List<Int>>
 
 pub fn Airways.parse(text: Str, known: Waypoints) -> Airways {
+  // The airways have every row of the file, just as it was read, and nothing else.
+  claim if succeeds {
+    parse_rows(text, known) returns all
+      and every segment: Segment { result.lists(segment) == all.has(segment) }
+  }
+
+  Airways.of(parse_rows(text, known))
+}
+
+fn parse_rows(text: Str, known: Waypoints) -> List<Segment> {
+  claim if succeeds {
+    result.size == rows.of(text).size
+      and every at, row in rows.of(text) { result[at] == Segment.parse(row, known) }
+  }
+
+  rows.of(text).map(row => Segment.parse(row, known))
+}
+
+// Whether the segment is on the airway that it names.
+pub spec fn Airways.lists(self, segment: Segment) -> Bool {
+  @by_name.get(segment.airway) is some(airway) and airway.lists(segment)
+}
+
+fn Airways.of(take all: List<Segment>) -> Airways {
+  claim if succeeds {
+    every segment: Segment { result.lists(segment) == (old all).has(segment) }
+  }
+
   var groups = Map<Text, List<Segment>>()
-  for row in rows.of(text) {
-    segment = Segment.parse(row, known)
+  for at, segment in take all {
+    invariant every name, group in groups {
+      every each in group { each.airway == name and (old all)[..at].has(each) }
+    }
+
+    invariant every each in (old all)[..at] {
+      groups.get(each.airway) is some(group) and group.has(each)
+    }
+
     groups.get_or_insert(segment.airway, []).push(segment)
   }
 
   var by_name = Map<Text, Airway>()
-  for name, segments in groups { by_name[name] = Airway.link(name, segments) }
+  for name, segments in groups {
+    invariant every done, airway in by_name {
+      airway.name == done
+        and groups.get(done) is some(group)
+        and every segment: Segment { airway.lists(segment) == group.has(segment) }
+    }
+
+    invariant every done, _ in groups { _rest.has(done) or by_name.has(done) }
+
+    by_name[name] = Airway.link(name, segments)
+  }
 
   var names_at = Map<Ident, List<Text>>()
   for name, airway in by_name {
@@ -63,9 +115,17 @@ fn Airway.segment_joining(self, a: Ident, b: Ident) -> Segment? {
 }
 
 fn Airway.link(name: Str, segments: [Segment]) -> Airway {
+  proved require every segment in segments { segment.airway == name }
+  claim if succeeds { result.name == name }
+  claim if succeeds {
+    every segment: Segment { result.lists(segment) == segments.has(segment) }
+  }
+
   junctions = find_junctions(segments)
   var airway = Airway { name }
   for ident, touching in junctions {
+    invariant airway.name == name and airway.has_whole_chains(segments)
+
     if touching.size == 1 and not airway.has(ident) { airway.add_chain(ident, segments, junctions) }
   }
 
@@ -77,39 +137,140 @@ fn Airway.link(name: Str, segments: [Segment]) -> Airway {
   airway
 }
 
+// Whether each junction has just one or two different segments, which do end there.
+spec fn are_sound(junctions: Junctions, segments: [Segment]) -> Bool {
+  every ident, touching in junctions {
+    1 <= touching.size <= 2
+      and every index in touching {
+        0 <= index < segments.size and segments[index].ends_at(ident)
+      }
+      and (touching.size == 1 or segments[touching[0]] != segments[touching[1]])
+  }
+}
+
+spec fn is_at(junctions: Junctions, end: Ident, index: Int) -> Bool {
+  junctions.get(end) is some(touching) and touching.has(index)
+}
+
+// Whether each segment has two different ends, and is at the junction of each.
+spec fn cover(junctions: Junctions, segments: [Segment]) -> Bool {
+  every index, segment in segments {
+    segment.from != segment.to
+      and is_at(junctions, segment.from, index)
+      and is_at(junctions, segment.to, index)
+  }
+}
+
 fn find_junctions(segments: [Segment]) -> Junctions {
+  claim if succeeds { are_sound(result, segments) and cover(result, segments) }
+
   var junctions: Junctions = Map()
   for index, segment in segments {
-    Segment { airway, from, to, line, .. } = segment
-    for end in [from, to] {
-      edit touching = junctions.get_or_insert(end, [])
-      if touching.first_where(other => segments[other].joins(from, to)) is some(twin) {
-        message = "{airway} already joins {from} and {to}, on line {segments[twin].line}"
-        fail BadRow { line, message }
-      }
+    invariant are_sound(junctions, segments) and cover(junctions, segments[..index])
 
-      if touching.size == 2 {
-        fail BadRow { line, message: "{airway} must be a chain, but this forks it at {end}" }
-      }
-
-      touching.push(index)
-    }
+    add_end(edit junctions, segment.from, index, segments)
+    add_end(edit junctions, segment.to, index, segments)
   }
 
   junctions
 }
 
+fn add_end(edit junctions: Junctions, end: Ident, index: Size, segments: [Segment]) {
+  proved require index < segments.size and segments[index].ends_at(end)
+  proved require are_sound(junctions, segments)
+  claim if succeeds { are_sound(junctions, segments) }
+  claim if succeeds {
+    is_at(junctions, end, index) and not is_at(old junctions, end, index)
+  }
+
+  claim every ident: Ident {
+    ident == end or junctions.get(ident) == (old junctions).get(ident)
+  }
+
+  claim if succeeds {
+    junctions.get(end) == ((old junctions).get(end) else []) + [index]
+  }
+
+  Segment { airway, from, to, line, .. } = segments[index]
+  edit touching = junctions.get_or_insert(end, [])
+  if touching.first_where(other => segments[other].joins(from, to)) is some(twin) {
+    message = "{airway} already joins {from} and {to}, on line {segments[twin].line}"
+    fail BadRow { line, message }
+  }
+
+  if touching.size == 2 {
+    fail BadRow { line, message: "{airway} must be a chain, but this forks it at {end}" }
+  }
+
+  touching.push(index)
+}
+
+// Whether it's made only of these segments, and has each one that ends at any of its stops.
+spec fn Airway.has_whole_chains(self, segments: [Segment]) -> Bool {
+  every stop in @stops {
+    if stop.link is some(segment) { segments.has(segment) }
+  }
+    and every segment in segments {
+      if @has(segment.from) or @has(segment.to) { @lists(segment) }
+    }
+}
+
 fn Airway.add_chain(edit self, start: Ident, segments: [Segment], junctions: Junctions) {
+  proved require are_sound(junctions, segments) and cover(junctions, segments)
+  proved require every segment in segments { segment.airway == @name }
+  proved require junctions.get(start)?.size == 1 and not @has(start)
+  proved require @has_whole_chains(segments)
+  claim @has_whole_chains(segments) and @name == old @name
+
   @places[start] = @stops.size
   @stops.push(Stop { ident: start, link: none })
 
   var came_by: Int? = none
   loop {
+    invariant @stops.size > 0 and @name == old @name
+    invariant every ident, at in @places { at < @stops.size and @stops[at].ident == ident }
+    invariant every at, stop in @stops { @places.get(stop.ident) == at }
+    invariant every at, stop in @stops {
+      if stop.link is some(segment) {
+        at > 0
+          and segment.joins(@stops[at - 1].ident, stop.ident)
+          and segment.airway == @name
+          and segments.has(segment)
+      }
+    }
+
+    invariant every at in 0..@stops.size - 1 {
+      @stops[at].link is not none or @stops[at + 1].link is not none
+    }
+
+    invariant if came_by is some(last) {
+      0 <= last < segments.size and @stops[@stops.size - 1].link == segments[last]
+    } else {
+      @stops[@stops.size - 1] == Stop { ident: start, link: none }
+    }
+
+    // Only the last stop can have a segment that's still to be added.
+    invariant every at in 0..@stops.size - 1 {
+      every segment in segments {
+        if segment.ends_at(@stops[at].ident) {
+          any stop in @stops { stop.link == segment }
+        }
+      }
+    }
+
     here = @stops[@stops.size - 1].ident
     touching = junctions.get(here) else panic("each end of a segment has a junction")
     index = touching.first_where(other => other != came_by) else return
     segment = segments[index]
     next = segment.other_end(here) else panic("a junction's segments end there")
+
+    prove if came_by is some(last) { touching.has(last) and segments[last] != segment }
+    prove every stop in @stops { stop.link != segment }
+    prove not @places.has(next)
+    prove every other in touching { other == index or other == came_by }
+    prove every other in segments {
+      if other.ends_at(here) { other == segment or other == @stops[@stops.size - 1].link }
+    }
 
     @places[next] = @stops.size
     @stops.push(Stop { ident: next, link: segment })
@@ -117,13 +278,19 @@ fn Airway.add_chain(edit self, start: Ident, segments: [Segment], junctions: Jun
   }
 }
 
-pub fn Airway.has(self, ident: Ident) -> Bool { @places.has(ident) }
+pub fn Airway.has(self, ident: Ident) -> Bool {
+  claim result == any segment: Segment { @lists(segment) and segment.ends_at(ident) }
+
+  @places.has(ident)
+}
+
+pub spec fn Airway.lists(self, segment: Segment) -> Bool {
+  any stop in @stops { stop.link == segment }
+}
 
 // Whether the leg is exactly one of this airway's segments, flown in either direction.
 pub spec fn Airway.carries(self, leg: Leg) -> Bool {
-  leg.segment is some(segment)
-    and segment.joins(leg.from, leg.to)
-    and any stop in @stops { stop.link == leg.segment }
+  leg.segment is some(segment) and segment.joins(leg.from, leg.to) and @lists(segment)
 }
 
 // Every leg along the airway, whatever its restrictions. It's none unless the two waypoints are

@@ -56,8 +56,12 @@ fn parse_limit(row: Row, word: Str) -> Altitude {
 
 // Whether these are the segment's two ends, in either order.
 pub fn Segment.joins(self, a: Ident, b: Ident) -> Bool {
+  claim result == ([a, b] == [@from, @to] or [b, a] == [@from, @to])
+
   (@from == a and @to == b) or (@from == b and @to == a)
 }
+
+pub spec fn Segment.ends_at(self, ident: Ident) -> Bool { ident == @from or ident == @to }
 
 pub fn Segment.other_end(self, end: Ident) -> Ident? {
   if end == @from { @to } else if end == @to { @from } else { none }
