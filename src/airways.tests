@@ -33,3 +33,36 @@ test "a repeated segment, a fork and a loop are refused" {
   expect refusal("AB BC DB") == "3: J1 must be a chain, but this forks it at B.X"
   expect refusal("AB BC CA DE") == "3: J1 must be a chain, but this closes a loop"
 }
+
+// The letters that can be reached from `start`, including itself.
+fn reachable(pairs: [Text], start: u8) -> List<u8> {
+  var found: List<u8> = [start]
+  for _ in pairs {
+    for pair in pairs {
+      if pair.bytes.any(end => found.has(end)) { found.extend(pair) }
+    }
+  }
+
+  found
+}
+
+// A row that joins two waypoints which are already connected is a repeat, or closes a loop.
+fn are_chains(pairs: [Text]) -> Bool {
+  "ABCD".bytes.all(end => pairs.count(pair => pair.has(end)) <= 2)
+    and every at, pair in pairs { not reachable(pairs[..at], pair[0]).has(pair[1]) }
+}
+
+// The proofs are about files that are accepted, and would still hold if none were.
+test "of all files with up to four rows and four waypoints, just the chains are accepted" {
+  set_time_limit(120s)
+  var files: List<List<Text>> = [[]]
+  for _ in 0..4 {
+    files = files.flat_map(pairs => {
+      "AB AC AD BA BC BD CA CB CD DA DB DC".words().map(pair => pairs + ["{pair}"])
+    })
+
+    for pairs in files {
+      expect (pairs, refusal(pairs.join(" ")) == "accepted") == (pairs, are_chains(pairs))
+    }
+  }
+}
