@@ -1,5 +1,5 @@
 // The airways file. Its segments may come in any order, and are linked into chains here.
-import ./leg { Leg, lead }
+import ./leg { Leg, lead, never_return }
 import ./names { Ident }
 import ./rows { BadRow }
 import ./segment { Segment }
@@ -293,11 +293,68 @@ pub spec fn Airway.carries(self, leg: Leg) -> Bool {
   leg.segment is some(segment) and segment.joins(leg.from, leg.to) and @lists(segment)
 }
 
+// Whether the legs follow the airway from one waypoint to the other, without doubling back.
+pub spec fn Airway.is_way(self, legs: [Leg], from: Ident, to: Ident) -> Bool {
+  lead(legs, from, to) and never_return(legs) and every leg in legs { @carries(leg) }
+}
+
+// Whether the legs visit the stops one by one from `start`, up or down the list.
+spec fn Airway.is_run(self, legs: [Leg], start: Int, is_up: Bool) -> Bool {
+  every i, leg in legs {
+    (at, next) = if is_up { (start + i, start + i + 1) } else { (start - i, start - i - 1) }
+    0 <= at < @stops.size
+      and 0 <= next < @stops.size
+      and leg.from == @stops[at].ident
+      and leg.to == @stops[next].ident
+      and leg.segment is not none
+      and leg.segment == @stops[max(at, next)].link
+  }
+}
+
+proof fn carried_leg_is_one_step(airway: Airway, leg: Leg) {
+  require airway.carries(leg)
+  claim airway.places.get(leg.from) is some(at)
+    and airway.places.get(leg.to) is some(next)
+    and (next == at + 1 or next == at - 1)
+    and leg.segment == airway.stops[max(at, next)].link
+}
+
+// A way can't turn round, since it would be back at the stop that it had just left.
+proof fn way_is_run(airway: Airway, legs: [Leg], from: Ident, to: Ident) {
+  require airway.is_way(legs, from, to)
+  claim airway.places.get(from) is some(start)
+    and airway.places.get(to) is some(goal)
+    and legs.size == (goal - start).abs()
+    and airway.is_run(legs, start, start < goal)
+  decreases legs.size
+
+  last = legs[legs.size - 1]
+  carried_leg_is_one_step(airway, last)
+  if legs.size > 1 {
+    way_is_run(airway, legs[..legs.size - 1], from, last.from)
+    prove legs[legs.size - 2].from != last.to
+  }
+}
+
 // Every leg along the airway, whatever its restrictions. It's none unless the two waypoints are
 // different ones on the same chain.
 pub fn Airway.legs_between(self, from: Ident, to: Ident) -> List<Leg>? {
-  claim if result is some(legs) {
-    lead(legs, from, to) and every leg in legs { @carries(leg) }
+  claim if result is some(legs) { @is_way(legs, from, to) }
+
+  // If there's a way at all, it's found, and so it's the only one.
+  claim every way: List<Leg> {
+    if @is_way(way, from, to) { result == way }
+  }
+
+  prove every way: List<Leg> {
+    if @is_way(way, from, to) {
+      @places.get(from) is some(first)
+        and @places.get(to) is some(last)
+        and way.size == (last - first).abs()
+        and @is_run(way, first, first < last)
+    }
+  } by {
+    way_is_run(self, way, from, to)
   }
 
   start = try @places.get(from)
@@ -306,12 +363,32 @@ pub fn Airway.legs_between(self, from: Ident, to: Ident) -> List<Leg>? {
 
   var legs = List<Leg>(), at = start
   while at != goal {
-    invariant if legs.is_empty() { at == start } else { lead(legs, from, @stops[at].ident) }
+    invariant if start < goal {
+      at == start + legs.size and at <= goal
+    } else {
+      at == start - legs.size and at >= goal
+    }
+
+    invariant @is_run(legs, start, start < goal)
 
     next = if at < goal { at + 1 } else { at - 1 }
+    prove every way: List<Leg> {
+      if @is_way(way, from, to) {
+        legs.size < way.size
+          and way[legs.size].segment is not none
+          and way[legs.size].segment == @stops[max(at, next)].link
+      }
+    }
+
     segment = try @stops[max(at, next)].link
     legs.push(Leg { from: @stops[at].ident, to: @stops[next].ident, segment })
     at = next
+  }
+
+  prove every way: List<Leg> {
+    if @is_way(way, from, to) {
+      way.size == legs.size and every i in 0..way.size { way[i] == legs[i] }
+    }
   }
 
   legs

@@ -1,33 +1,47 @@
 // Turns each hop of a route into the legs that it stands for.
 import ./charts { Charts }
-import ./leg { Leg, lead }
+import ./leg { Leg }
 import ./names { Ident }
 import ./route { Hop }
 
 pub data Stage { hop: Hop, legs: List<Leg> }
 
-// Whether the stage is one direct leg, or is made only of segments of the airway that it names.
-pub spec fn Stage.follows_hop(self, charts: Charts) -> Bool {
+// Whether the stage is one direct leg between the two waypoints, or the way between them along the
+// airway that it names.
+pub spec fn Stage.flies(self, from: Ident, to: Ident, charts: Charts) -> Bool {
   match @hop.via {
-    :direct => @legs.size == 1 and @legs[0].segment is none
-    :airway(name) => charts.airways.by_name.get(name) is some(airway)
-      and every leg in @legs { airway.carries(leg) }
+    :direct => from != to and @legs == [Leg { from, to, segment: none }]
+    :airway(name) =>
+      charts.airways.by_name.get(name) is some(airway) and airway.is_way(@legs, from, to)
+  }
+}
+
+// Whether there's a stage for each hop, which flies it from its own point to the next.
+pub spec fn fly_through(stages: [Stage], hops: [Hop], points: [Ident], charts: Charts) -> Bool {
+  stages.size == hops.size and points.size == hops.size + 1 and every at, stage in stages {
+    stage.hop == hops[at] and stage.flies(points[at], points[at + 1], charts)
   }
 }
 
 // `points` has the route's first waypoint, and then the one at the end of each hop.
 pub fn expand(hops: [Hop], points: [Ident], charts: Charts) -> List<Stage> {
   require points.size == hops.size + 1
-  claim if succeeds {
-    result.size == hops.size and every at, stage in result {
-      stage.hop == hops[at]
-        and stage.follows_hop(charts)
-        and lead(stage.legs, points[at], points[at + 1])
-    }
+  claim if succeeds { fly_through(result, hops, points, charts) }
+  claim every wanted: List<Stage> {
+    if fly_through(wanted, hops, points, charts) { succeeds and result == wanted }
   }
 
   var stages = List<Stage>()
   for at, hop in hops {
+    invariant stages.size == at
+    invariant every i, stage in stages {
+      stage.hop == hops[i] and stage.flies(points[i], points[i + 1], charts)
+    }
+
+    invariant every wanted: List<Stage> {
+      if fly_through(wanted, hops, points, charts) { stages == wanted[..at] }
+    }
+
     stages.push(expand_hop(hop, points[at], points[at + 1], charts))
   }
 
@@ -35,8 +49,13 @@ pub fn expand(hops: [Hop], points: [Ident], charts: Charts) -> List<Stage> {
 }
 
 fn expand_hop(hop: Hop, from: Ident, to: Ident, charts: Charts) -> Stage {
-  claim if succeeds {
-    result.hop == hop and result.follows_hop(charts) and lead(result.legs, from, to)
+  claim if succeeds { result.hop == hop and result.flies(from, to, charts) }
+  claim every wanted: Stage {
+    if wanted.hop == hop and wanted.flies(from, to, charts) { succeeds and result == wanted }
+  }
+
+  claim if fails error {
+    error.span == if from == to { hop.to.span } else { hop.via_span }
   }
 
   if from == to { fail hop.to.span.problem("the route is already at {to}") }

@@ -11,3 +11,10 @@ pub spec fn lead(legs: [Leg], from: Ident, to: Ident) -> Bool {
     and legs[legs.size - 1].to == to
     and every i in 1..legs.size { legs[i - 1].to == legs[i].from }
 }
+
+// Whether no waypoint is visited twice, given that the legs join up.
+pub spec fn never_return(legs: [Leg]) -> Bool {
+  every j in 0..legs.size {
+    every i in 0..=j { legs[i].from != legs[j].to }
+  }
+}

@@ -1,8 +1,10 @@
 // Checks every leg of a route against its segment's restrictions.
 import ./charts { Charts }
 import ./diagnostic { Diagnostic }
-import ./expand { Stage, expand }
+import ./expand { Stage, expand, fly_through }
+import ./fix { are_meant }
 import ./leg { Leg }
+import ./names { Ident }
 import ./resolve { resolve }
 import ./route { Hop, Route }
 import ./segment { Breach, Segment }
@@ -26,19 +28,34 @@ spec fn obeys_segment(leg: Leg, feet: Int) -> Bool {
 
 pub fn Plan.of(route: Route, charts: Charts) -> Plan {
   // No leg escapes the check by being left out, or by being passed off as direct.
-  claim if succeeds {
-    result.stages.size == route.hops.size and every at, stage in result.stages {
-      stage.hop == route.hops[at] and stage.follows_hop(charts)
+  claim if succeeds { is_expansion(result.stages, route, charts) }
+  claim if succeeds { is_unbroken(result.stages) }
+
+  // A route that can be expanded at all passes, unless one of its legs breaks a restriction.
+  claim every stages: List<Stage> {
+    if is_expansion(stages, route, charts) {
+      succeeds == every stage in stages { is_permitted(stage) }
     }
   }
 
-  claim if succeeds { is_unbroken(result.stages) }
+  stages = expand_route(route, charts) catch e { fail Refusal { errors: [e] } }
+  approve(stages)
+}
 
-  stages = expand(route.hops, resolve(route, charts), charts) catch e {
-    fail Refusal { errors: [e] }
+fn expand_route(route: Route, charts: Charts) -> List<Stage> {
+  claim if succeeds { is_expansion(result, route, charts) and is_unbroken(result) }
+  claim every stages: List<Stage> {
+    if is_expansion(stages, route, charts) { succeeds and result == stages }
   }
 
-  approve(stages)
+  expand(route.hops, resolve(route, charts), charts)
+}
+
+// Whether the stages fly the route's hops, between the waypoints that its names mean.
+pub spec fn is_expansion(stages: [Stage], route: Route, charts: Charts) -> Bool {
+  any points: List<Ident> {
+    are_meant(points, route, charts) and fly_through(stages, route.hops, points, charts)
+  }
 }
 
 // Whether every stage has legs, and every leg starts where the one before it ended.
@@ -52,6 +69,7 @@ pub spec fn is_unbroken(stages: [Stage]) -> Bool {
 
 fn approve(take stages: List<Stage>) -> Plan {
   claim succeeds == every stage in old stages { is_permitted(stage) }
+  claim if succeeds { result.stages == old stages }
 
   var errors = List<Diagnostic>()
   for stage in stages { errors.append(violations(stage)) }
