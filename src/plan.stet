@@ -2,6 +2,7 @@
 import ./charts { Charts }
 import ./diagnostic { Diagnostic }
 import ./expand { Stage, expand, fly_through }
+import ./fault { Fault, describe_each, describes, faults, faults_of_leg, faults_of_legs }
 import ./fix { are_meant }
 import ./leg { Leg }
 import ./names { Ident }
@@ -38,6 +39,13 @@ pub fn Plan.of(route: Route, charts: Charts) -> Plan {
     }
   }
 
+  // Then there's an error for each restriction that's broken, and no other.
+  claim every stages: List<Stage> {
+    if is_expansion(stages, route, charts) and fails refusal {
+      describe_each(refusal.errors, faults(stages))
+    }
+  }
+
   stages = expand_route(route, charts) catch e { fail Refusal { errors: [e] } }
   approve(stages)
 }
@@ -70,25 +78,40 @@ pub spec fn is_unbroken(stages: [Stage]) -> Bool {
 fn approve(take stages: List<Stage>) -> Plan {
   claim succeeds == every stage in old stages { is_permitted(stage) }
   claim if succeeds { result.stages == old stages }
+  claim if fails refusal { describe_each(refusal.errors, faults(old stages)) }
 
   var errors = List<Diagnostic>()
-  for stage in stages { errors.append(violations(stage)) }
+  for at, stage in stages {
+    invariant describe_each(errors, faults(stages[..at]))
+
+    errors.append(violations(stage))
+  }
+
   if not errors.is_empty() { fail Refusal { errors } }
   Plan { stages }
 }
 
 fn violations(stage: Stage) -> List<Diagnostic> {
   claim result.is_empty() == is_permitted(stage)
+  claim describe_each(result, faults_of_legs(stage.hop, stage.legs))
 
   var errors = List<Diagnostic>()
-  for leg in stage.legs {
-    segment = leg.segment else continue
-    for breach in segment.breaches(leg.from, stage.hop.cruise.altitude.feet) {
-      errors.push(explain(breach, stage.hop, leg, segment))
-    }
+  for at, leg in stage.legs {
+    invariant describe_each(errors, faults_of_legs(stage.hop, stage.legs[..at]))
+
+    errors.append(leg_violations(stage.hop, leg))
   }
 
   errors
+}
+
+fn leg_violations(hop: Hop, leg: Leg) -> List<Diagnostic> {
+  claim result.is_empty() == obeys_segment(leg, hop.cruise.altitude.feet)
+  claim describe_each(result, faults_of_leg(hop, leg))
+
+  segment = leg.segment else return []
+  segment.breaches(leg.from, hop.cruise.altitude.feet)
+    .map(breach => explain(breach, hop, leg, segment))
 }
 
 // A direct hop isn't bound by any airway. But if it retraces segments, and none of them would allow
@@ -99,7 +122,7 @@ pub fn Plan.warnings(self, charts: Charts) -> List<Diagnostic> {
     if stage.hop.via != :direct { continue }
     leg = stage.legs[0]
     objections = charts.airways.segments_joining(leg.from, leg.to)
-      .map(segment => violations(Stage { hop: stage.hop, legs: [Leg { ..leg, segment }] }))
+      .map(segment => leg_violations(stage.hop, Leg { ..leg, segment }))
     if objections.any(found => found.is_empty()) { continue }
 
     for found in objections {
@@ -113,6 +136,8 @@ pub fn Plan.warnings(self, charts: Charts) -> List<Diagnostic> {
 // A direction is blamed on the airway, and a band on the altitude in force, however far back that
 // was written.
 fn explain(breach: Breach, hop: Hop, leg: Leg, segment: Segment) -> Diagnostic {
+  claim describes(result, Fault { hop, leg, segment, breach })
+
   altitude = hop.cruise.altitude
   band = "the band of segment {segment} ({segment.band})"
   (span, fault) = match breach {
