@@ -10,6 +10,11 @@ pub type Airways {
   names_at: Map<Ident, List<Text>>,  // The airways that pass through each waypoint.
 }
   claim every name, airway in @by_name { airway.name == name }
+  claim every name, airway in @by_name {
+    every stop in airway.stops {
+      @names_at.get(stop.ident) is some(passing) and passing.has(name)
+    }
+  }
 
 // An airway's waypoints in order. If it has gaps, its chains are laid end to end. No chain forks
 // or loops, so there's never more than one way between two waypoints.
@@ -93,14 +98,35 @@ fn Airways.of(take all: List<Segment>) -> Airways {
 
   var names_at = Map<Ident, List<Text>>()
   for name, airway in by_name {
-    for stop in airway.stops { names_at.get_or_insert(stop.ident, []).push(name) }
+    invariant every done, earlier in by_name {
+      _rest.has(done) or every stop in earlier.stops { is_named_at(names_at, stop.ident, done) }
+    }
+
+    add_name(edit names_at, name, airway.stops)
   }
 
   Airways { by_name, names_at }
 }
 
+spec fn is_named_at(names_at: Map<Ident, List<Text>>, ident: Ident, name: Str) -> Bool {
+  names_at.get(ident) is some(passing) and passing.has(name)
+}
+
+fn add_name(edit names_at: Map<Ident, List<Text>>, name: Str, stops: [Stop]) {
+  claim every stop in stops { is_named_at(names_at, stop.ident, name) }
+  claim every ident, passing in old names_at {
+    every other in passing { is_named_at(names_at, ident, other) }
+  }
+
+  for stop in stops { names_at.get_or_insert(stop.ident, []).push(name) }
+}
+
 // The segments, of any airway, whose ends are these two waypoints.
 pub fn Airways.segments_joining(self, a: Ident, b: Ident) -> List<Segment> {
+  claim every segment: Segment {
+    result.has(segment) == (@lists(segment) and segment.joins(a, b))
+  }
+
   passing = @names_at.get(a) else return []
   passing.filter_map(name => {
     airway = @by_name.get(name) else panic("names_at is made from by_name")
@@ -109,6 +135,10 @@ pub fn Airways.segments_joining(self, a: Ident, b: Ident) -> List<Segment> {
 }
 
 fn Airway.segment_joining(self, a: Ident, b: Ident) -> Segment? {
+  claim every segment: Segment {
+    (result == segment) == (@lists(segment) and segment.joins(a, b))
+  }
+
   first = try @places.get(a)
   second = try @places.get(b)
   if (first - second).abs() == 1 { @stops[max(first, second)].link } else { none }

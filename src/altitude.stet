@@ -8,6 +8,15 @@ pub const altitude_examples = "FL240 or 8500FT"
 pub data Altitude { feet: Int, is_flight_level: Bool }
 
 pub fn Altitude.parse(word: Str) -> Altitude? {
+  claim if result is some(altitude) {
+    if altitude.is_flight_level {
+      word.upper_ascii().strip_prefix("FL")?.parse_digits(10) is some(level)
+        and altitude.feet == level * 100
+    } else {
+      word.upper_ascii().strip_suffix("FT")?.parse_digits(10) == altitude.feet
+    }
+  }
+
   upper = word.upper_ascii()
   if upper.strip_prefix("FL") is some(digits) {
     level = try digits.parse_digits(10)

@@ -1,4 +1,5 @@
 // Which errors a route has earned, as plan's claims state it. None of these rules ever runs.
+import ./charts { Charts }
 import ./diagnostic { Diagnostic }
 import ./expand { Stage }
 import ./leg { Leg }
@@ -55,4 +56,22 @@ pub spec fn describes(error: Diagnostic, fault: Fault) -> Bool {
 
 pub spec fn describe_each(errors: [Diagnostic], found: [Fault]) -> Bool {
   errors.size == found.size and every at, error in errors { describes(error, found[at]) }
+}
+
+pub spec fn retraces(leg: Leg, segment: Segment, charts: Charts) -> Bool {
+  charts.airways.lists(segment) and segment.joins(leg.from, leg.to)
+}
+
+// Whether the warning is the error that a direct leg would get on a segment that it retraces.
+pub spec fn is_fair_warning(warning: Diagnostic, hop: Hop, leg: Leg, charts: Charts) -> Bool {
+  opaque
+  any segment: Segment {
+    retraces(leg, segment, charts) and any fault in faults_of_leg(hop, Leg { ..leg, segment }) {
+      any error: Diagnostic {
+        describes(error, fault)
+          and warning.span == error.span
+          and warning.message == "direct {error.message}"
+      }
+    }
+  }
 }

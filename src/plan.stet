@@ -2,7 +2,9 @@
 import ./charts { Charts }
 import ./diagnostic { Diagnostic }
 import ./expand { Stage, expand, fly_through }
-import ./fault { Fault, describe_each, describes, faults, faults_of_leg, faults_of_legs }
+import ./fault {
+  Fault, describe_each, describes, faults, faults_of_leg, faults_of_legs, is_fair_warning, retraces,
+}
 import ./fix { are_meant }
 import ./leg { Leg }
 import ./names { Ident }
@@ -117,16 +119,47 @@ fn leg_violations(hop: Hop, leg: Leg) -> List<Diagnostic> {
 // A direct hop isn't bound by any airway. But if it retraces segments, and none of them would allow
 // it, the dispatcher should know.
 pub fn Plan.warnings(self, charts: Charts) -> List<Diagnostic> {
+  claim every warning in result {
+    any stage in @stages { earns(stage, warning, charts) }
+  }
+
   var warnings = List<Diagnostic>()
   for stage in @stages {
-    if stage.hop.via != :direct { continue }
-    leg = stage.legs[0]
-    objections = charts.airways.segments_joining(leg.from, leg.to)
-      .map(segment => leg_violations(stage.hop, Leg { ..leg, segment }))
-    if objections.any(found => found.is_empty()) { continue }
+    invariant every warning in warnings {
+      any each in @stages { earns(each, warning, charts) }
+    }
 
-    for found in objections {
-      warnings.append(found.map(each => Diagnostic { ..each, message: "direct {each.message}" }))
+    if stage.hop.via == :direct {
+      found = retracings(stage.hop, stage.legs[0], charts)
+      prove every warning in found { earns(stage, warning, charts) }
+      warnings.append(found)
+    }
+  }
+
+  warnings
+}
+
+spec fn earns(stage: Stage, warning: Diagnostic, charts: Charts) -> Bool {
+  stage.hop.via == :direct
+    and stage.legs.first() is some(leg)
+    and is_fair_warning(warning, stage.hop, leg, charts)
+}
+
+fn retracings(hop: Hop, leg: Leg, charts: Charts) -> List<Diagnostic> {
+  claim every warning in result { is_fair_warning(warning, hop, leg, charts) }
+  claim (result.size > 0)
+    == (any segment: Segment { retraces(leg, segment, charts) } and every segment: Segment {
+      if retraces(leg, segment, charts) {
+        not obeys_segment(Leg { ..leg, segment }, hop.cruise.altitude.feet)
+      }
+    })
+
+  var warnings = List<Diagnostic>()
+  for segment in charts.airways.segments_joining(leg.from, leg.to) {
+    objections = leg_violations(hop, Leg { ..leg, segment })
+    if objections.is_empty() { return [] }
+    for each in objections {
+      warnings.push(Diagnostic { ..each, message: "direct {each.message}" })
     }
   }
 

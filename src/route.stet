@@ -26,6 +26,23 @@ pub data Cruise { altitude: Altitude, span: Span }
 data Token { text: Str, start: Int }
 
 pub fn Route.parse(line: Str) -> Route {
+  claim if succeeds {
+    result.hops.size > 0 and tokenize(line).size == 2 * result.hops.size + 1
+  }
+
+  claim if succeeds { parse_point(tokenize(line)[0]).0 == result.start }
+
+  // Each hop is its own two tokens, and has the altitude at its start, or else the last hop's.
+  claim if succeeds {
+    every at, hop in result.hops {
+      tokens = tokenize(line)
+      hop.via == parse_via(tokens[2 * at + 1])
+        and hop.via_span == tokens[2 * at + 1].span()
+        and hop.to == parse_point(tokens[2 * at + 2]).0
+        and hop.cruise == (parse_point(tokens[2 * at]).1 else result.hops.get(at - 1)?.cruise)
+    }
+  }
+
   tokens = tokenize(line)
   first = tokens.first() else fail Span { start: 0, end: 0 }.problem("the route is empty")
   (start, initial) = parse_point(first)
@@ -37,6 +54,15 @@ pub fn Route.parse(line: Str) -> Route {
 
   var hops = List<Hop>()
   for at in 1..tokens.size by 2 {
+    invariant at == 2 * hops.size + 1
+    invariant cruise == (parse_point(tokens[at - 1]).1 else hops.last()?.cruise)
+    invariant every i, hop in hops {
+      hop.via == parse_via(tokens[2 * i + 1])
+        and hop.via_span == tokens[2 * i + 1].span()
+        and hop.to == parse_point(tokens[2 * i + 2]).0
+        and hop.cruise == (parse_point(tokens[2 * i]).1 else hops.get(i - 1)?.cruise)
+    }
+
     via = parse_via(tokens[at])
     via_span = tokens[at].span()
     point =

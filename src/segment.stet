@@ -19,6 +19,20 @@ pub data Segment {
 pub type Breach = wrong_way | too_low | too_high
 
 pub fn Segment.parse(row: Row, known: Waypoints) -> Segment {
+  // Each column ends up in its own field.
+  claim if succeeds {
+    row.fields is [name, start, end, way, low, high]
+      and result.airway == name.upper_ascii()
+      and Ident.parse(start) == result.from
+      and Ident.parse(end) == result.to
+      and way.lower_ascii() == (if result.direction == :two_way { "both" } else { "oneway" })
+      and Altitude.parse(low) == result.band.lowest
+      and Altitude.parse(high) == result.band.highest
+      and result.line == row.line
+  }
+
+  claim if succeeds { known.has(result.from) and known.has(result.to) }
+
   [name, start, end, way, low, high] =
     row.fields else fail row.problem("expected AIRWAY FROM TO DIRECTION LOWEST HIGHEST")
   airway =
