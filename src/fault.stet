@@ -64,14 +64,18 @@ pub spec fn retraces(leg: Leg, segment: Segment, charts: Charts) -> Bool {
 
 // Whether the warning is the error that a direct leg would get on a segment that it retraces.
 pub spec fn is_fair_warning(warning: Diagnostic, hop: Hop, leg: Leg, charts: Charts) -> Bool {
-  opaque
   any segment: Segment {
-    retraces(leg, segment, charts) and any fault in faults_of_leg(hop, Leg { ..leg, segment }) {
-      any error: Diagnostic {
-        describes(error, fault)
-          and warning.span == error.span
-          and warning.message == "direct {error.message}"
-      }
+    retraces(leg, segment, charts) and warns_of(warning, hop, Leg { ..leg, segment })
+  }
+}
+
+pub spec fn warns_of(warning: Diagnostic, hop: Hop, leg: Leg) -> Bool {
+  opaque
+  any fault in faults_of_leg(hop, leg) {
+    any error: Diagnostic {
+      describes(error, fault)
+        and warning.span == error.span
+        and warning.message == "direct {error.message}"
     }
   }
 }

@@ -4,6 +4,7 @@ import ./diagnostic { Diagnostic }
 import ./expand { Stage, expand, fly_through }
 import ./fault {
   Fault, describe_each, describes, faults, faults_of_leg, faults_of_legs, is_fair_warning, retraces,
+  warns_of,
 }
 import ./fix { are_meant }
 import ./leg { Leg }
@@ -156,14 +157,20 @@ fn retracings(hop: Hop, leg: Leg, charts: Charts) -> List<Diagnostic> {
 
   var warnings = List<Diagnostic>()
   for segment in charts.airways.segments_joining(leg.from, leg.to) {
-    objections = leg_violations(hop, Leg { ..leg, segment })
+    objections = direct_violations(hop, leg, segment)
     if objections.is_empty() { return [] }
-    for each in objections {
-      warnings.push(Diagnostic { ..each, message: "direct {each.message}" })
-    }
+    warnings.append(objections)
   }
 
   warnings
+}
+
+fn direct_violations(hop: Hop, leg: Leg, segment: Segment) -> List<Diagnostic> {
+  claim result.is_empty() == obeys_segment(Leg { ..leg, segment }, hop.cruise.altitude.feet)
+  claim every warning in result { warns_of(warning, hop, Leg { ..leg, segment }) }
+
+  errors = leg_violations(hop, Leg { ..leg, segment })
+  errors.map(error => Diagnostic { ..error, message: "direct {error.message}" })
 }
 
 // A direction is blamed on the airway, and a band on the altitude in force, however far back that
