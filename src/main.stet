@@ -28,7 +28,15 @@ Options is cli.Cli {
 
 type BadInput { message: Text }
 
+// The only legs that are ever laid out are those of the route that has just passed.
+claim before report.leg_table(shown, _) {
+  last Plan.of returned passed and identical(shown, passed)
+}
+
 fn main() -> u8 {
+  claim if run returned false or run failed _ { result != 0 }
+  claim if run returned true { result == 0 }
+
   options = cli.read<Options>("flightroute", reject_repeats: true) catch e { return cli.report(e) }
   passed = run(options) catch e {
     io.print_error("flightroute: {printf.replace_control_chars(e.message)}")
@@ -39,6 +47,10 @@ fn main() -> u8 {
 }
 
 fn run(options: Options) -> Bool {
+  claim if succeeds {
+    interpret called and result == not (interpret returned false)
+  }
+
   known = load(options.waypoints, text => Waypoints.parse(text))
   loaded = Charts {
     waypoints: known,
@@ -59,6 +71,10 @@ fn load<T: Owned>(file: cli.File, parse: fn(Str) -> T fails BadRow) -> T {
 
 // Answers each line of standard input as it arrives, and returns whether every route passed.
 fn interpret_input(loaded: Charts) -> Bool {
+  claim if succeeds {
+    interpret called and result == not (interpret returned false)
+  }
+
   is_typed = Terminal.is_terminal(:input)
   if is_typed {
     io.print_error("Type a route on each line, and Ctrl-D to finish.")
@@ -92,6 +108,11 @@ fn shown_route(text: Str) -> Text { printf.replace_control_chars(text.words().li
 
 // Prints the route's legs or its errors, and returns whether it passed.
 fn interpret(text: Str, line: Int, loaded: Charts) -> Bool {
+  claim result == (Plan.of returned _)
+  claim before Plan.of(planned, _) { Route.parse(text) returns parsed and parsed == planned }
+  claim result == (report.leg_table called)
+  claim result or Console.print never called
+
   passed = Plan.of(Route.parse(text), loaded) catch e {
     errors: List<Diagnostic> = match e {
       Diagnostic(error) => [error]

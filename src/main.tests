@@ -1,5 +1,5 @@
 // These tests run the real main on a simulated machine, with the sample files.
-import server/scenarios { CommandResult, run_command, write_file }
+import server/scenarios { CommandResult, becomes_true, run_command, start_command, write_file }
 
 const sample_waypoints: Str = embed "../sample/waypoints.txt"
 const sample_airways: Str = embed "../sample/airways.txt"
@@ -80,6 +80,20 @@ test "each line of input is a route, and one refusal makes the exit code 1" with
   with_samples(() => {
     expect run_command("-w w -a a", input: input) == CommandResult { exit_code: 1, stdout, stderr }
     expect run_command("-w w -a a", input: "ALPHA/FL100 L9 BRAVO\n".repeat(2)).exit_code == 0
+  })
+}
+
+test "a typed route is answered at once, and its refusal isn't forgotten" with scenarios {
+  with_samples(() => {
+    typed = start_command("-w w -a a", has_terminal: true)
+    typed.type_text("ECHO/FL240 L9 ALPHA\n")
+    expect becomes_true(1s, () => typed.terminal_output().contains("Refused"))
+    expect not typed.terminal_output().contains("Total:")
+
+    typed.type_text("ALPHA/FL100 L9 BRAVO\n")
+    expect becomes_true(1s, () => typed.terminal_output().contains("Total: 1 leg, 56.1 NM"))
+    typed.close_input()
+    expect typed.wait_for_exit(1s) == 1
   })
 }
 
