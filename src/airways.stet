@@ -1,7 +1,7 @@
 // The airways file. Its segments may come in any order, and are linked into chains here.
 import ./leg { Leg, lead, never_return }
 import ./names { Ident }
-import ./rows { BadRow }
+import ./rows { BadRow, Row }
 import ./segment { Segment }
 import ./waypoints { Waypoints }
 
@@ -38,26 +38,56 @@ pub type Airway {
 // `link` joins the stop to the one before it, and is none at the start of a chain.
 type Stop { ident: Ident, link: Segment? }
 
+// The segments of each airway, by its name.
+type Groups = Map<Text, List<Segment>>
+
 // For each waypoint of an airway, the indexes of the one or two segments that end there.
 type Junctions = Map<Ident, List<Int>>
 
 pub fn Airways.parse(text: Str, known: Waypoints) -> Airways {
   // The airways have every row of the file, just as it was read, and nothing else.
   claim if succeeds {
-    parse_rows(text, known) returns all
-      and every segment: Segment { result.lists(segment) == all.has(segment) }
+    every index, line in rows.lines(text) {
+      if Row.of(index, line) is some(row) { result.lists(Segment.parse(row, known)) }
+    }
   }
 
-  Airways.of(parse_rows(text, known))
+  claim if succeeds {
+    every segment: Segment {
+      if result.lists(segment) {
+        rows.lines(text).get(segment.line - 1) is some(line)
+          and Row.of(segment.line - 1, line) is some(row)
+          and Segment.parse(row, known) == segment
+      }
+    }
+  }
+
+  var groups: Groups = Map()
+  lines = rows.lines(text)
+  for index, line in lines {
+    invariant every done in 0..index {
+      if Row.of(done, lines[done]) is some(row) { is_grouped(groups, Segment.parse(row, known)) }
+    }
+
+    invariant every name, group in groups {
+      every segment in group {
+        segment.airway == name
+          and 0 < segment.line <= index
+          and Row.of(segment.line - 1, lines[segment.line - 1]) is some(row)
+          and Segment.parse(row, known) == segment
+      }
+    }
+
+    row = Row.of(index, line) else continue
+    segment = Segment.parse(row, known)
+    groups.get_or_insert(segment.airway, []).push(segment)
+  }
+
+  Airways.link(groups)
 }
 
-fn parse_rows(text: Str, known: Waypoints) -> List<Segment> {
-  claim if succeeds {
-    result.size == rows.of(text).size
-      and every at, row in rows.of(text) { result[at] == Segment.parse(row, known) }
-  }
-
-  rows.of(text).map(row => Segment.parse(row, known))
+spec fn is_grouped(groups: Groups, segment: Segment) -> Bool {
+  groups.get(segment.airway) is some(group) and group.has(segment)
 }
 
 // Whether the segment is on the airway that it names.
@@ -65,22 +95,13 @@ pub spec fn Airways.lists(self, segment: Segment) -> Bool {
   @by_name.get(segment.airway) is some(airway) and airway.lists(segment)
 }
 
-fn Airways.of(take all: List<Segment>) -> Airways {
-  claim if succeeds {
-    every segment: Segment { result.lists(segment) == (old all).has(segment) }
+fn Airways.link(groups: Groups) -> Airways {
+  proved require every name, group in groups {
+    every segment in group { segment.airway == name }
   }
 
-  var groups = Map<Text, List<Segment>>()
-  for at, segment in take all {
-    invariant every name, group in groups {
-      every each in group { each.airway == name and (old all)[..at].has(each) }
-    }
-
-    invariant every each in (old all)[..at] {
-      groups.get(each.airway) is some(group) and group.has(each)
-    }
-
-    groups.get_or_insert(segment.airway, []).push(segment)
+  claim if succeeds {
+    every segment: Segment { result.lists(segment) == is_grouped(groups, segment) }
   }
 
   var by_name = Map<Text, Airway>()

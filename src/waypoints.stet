@@ -21,15 +21,39 @@ pub type Waypoints {
 pub fn Waypoints.parse(text: Str) -> Waypoints {
   // Every row is kept with its own position, and no waypoint is made up.
   claim if succeeds {
-    every row in rows.of(text) {
-      parse_waypoint(row) returns waypoint and result.by_ident.get(waypoint.ident) == waypoint
+    every index, line in rows.lines(text) {
+      if Row.of(index, line) is some(row) {
+        parse_waypoint(row) returns waypoint and result.by_ident.get(waypoint.ident) == waypoint
+      }
     }
   }
 
-  claim if succeeds { result.by_ident.size == rows.of(text).size }
+  claim if succeeds {
+    every ident, waypoint in result.by_ident {
+      waypoint.ident == ident
+        and rows.lines(text).get(waypoint.line - 1) is some(line)
+        and Row.of(waypoint.line - 1, line) is some(row)
+        and parse_waypoint(row) == waypoint
+    }
+  }
 
   var waypoints = Waypoints {}
-  for row in rows.of(text) {
+  lines = rows.lines(text)
+  for index, line in lines {
+    invariant every done in 0..index {
+      if Row.of(done, lines[done]) is some(row) {
+        parse_waypoint(row) returns waypoint and waypoints.by_ident.get(waypoint.ident) == waypoint
+      }
+    }
+
+    invariant every ident, waypoint in waypoints.by_ident {
+      waypoint.ident == ident
+        and 0 < waypoint.line <= index
+        and Row.of(waypoint.line - 1, lines[waypoint.line - 1]) is some(row)
+        and parse_waypoint(row) == waypoint
+    }
+
+    row = Row.of(index, line) else continue
     waypoint = parse_waypoint(row)
     if waypoints.by_ident.get(waypoint.ident) is some(earlier) {
       fail row.problem("{waypoint.ident} is already on line {earlier.line}")
@@ -50,6 +74,14 @@ fn Waypoints.add(edit self, take waypoint: Waypoint) {
 }
 
 fn parse_waypoint(row: Row) -> Waypoint {
+  claim if succeeds {
+    row.fields is [name, north, east]
+      and Ident.parse(name) == result.ident
+      and north.to_float() == result.position.latitude
+      and east.to_float() == result.position.longitude
+      and result.line == row.line
+  }
+
   [name, north, east] = row.fields else fail row.problem("expected NAME.REGION LATITUDE LONGITUDE")
   ident = parse_ident(row, name)
   latitude = parse_latitude(north)
