@@ -48,7 +48,9 @@ pub fn Airways.parse(text: Str, known: Waypoints) -> Airways {
   // The airways have every row of the file, just as it was read, and nothing else.
   claim if succeeds {
     every index, line in rows.lines(text) {
-      if Row.of(index, line) is some(row) { result.lists(Segment.parse(row, known)) }
+      if Row.of(index, line) is some(row) {
+        Segment.parse(row, known) returns segment and result.lists(segment)
+      }
     }
   }
 
@@ -66,7 +68,9 @@ pub fn Airways.parse(text: Str, known: Waypoints) -> Airways {
   lines = rows.lines(text)
   for index, line in lines {
     invariant every done in 0..index {
-      if Row.of(done, lines[done]) is some(row) { is_grouped(groups, Segment.parse(row, known)) }
+      if Row.of(done, lines[done]) is some(row) {
+        Segment.parse(row, known) returns segment and is_grouped(groups, segment)
+      }
     }
 
     invariant every name, group in groups {
@@ -278,7 +282,6 @@ fn Airway.add_chain(edit self, start: Ident, segments: [Segment], junctions: Jun
 
   var came_by: Int? = none
   loop {
-    invariant @stops.size > 0 and @name == old @name
     invariant every ident, at in @places { at < @stops.size and @stops[at].ident == ident }
     invariant every at, stop in @stops { @places.get(stop.ident) == at }
     invariant every at, stop in @stops {
@@ -317,8 +320,9 @@ fn Airway.add_chain(edit self, start: Ident, segments: [Segment], junctions: Jun
 
     prove if came_by is some(last) { touching.has(last) and segments[last] != segment }
     prove every stop in @stops { stop.link != segment }
+
+    // Had the walk been there before, this segment would already have been added.
     prove not @places.has(next)
-    prove every other in touching { other == index or other == came_by }
     prove every other in segments {
       if other.ends_at(here) { other == segment or other == @stops[@stops.size - 1].link }
     }

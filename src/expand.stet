@@ -33,11 +33,6 @@ pub fn expand(hops: [Hop], points: [Ident], charts: Charts) -> List<Stage> {
 
   var stages = List<Stage>()
   for at, hop in hops {
-    invariant stages.size == at
-    invariant every i, stage in stages {
-      stage.hop == hops[i] and stage.flies(points[i], points[i + 1], charts)
-    }
-
     invariant every wanted: List<Stage> {
       if fly_through(wanted, hops, points, charts) { stages == wanted[..at] }
     }

@@ -126,14 +126,8 @@ pub fn Plan.warnings(self, charts: Charts) -> List<Diagnostic> {
 
   var warnings = List<Diagnostic>()
   for stage in @stages {
-    invariant every warning in warnings {
-      any each in @stages { earns(each, warning, charts) }
-    }
-
     if stage.hop.via == :direct {
-      found = retracings(stage.hop, stage.legs[0], charts)
-      prove every warning in found { earns(stage, warning, charts) }
-      warnings.append(found)
+      warnings.append(retracings(stage.hop, stage.legs[0], charts))
     }
   }
 

@@ -145,7 +145,6 @@ fn choose_nearest(mention: Mention, idents: [Ident], previous: Ident, known: Way
     Candidate { ident, meters }
   })
 
-  prove measured.map(candidate => candidate.ident) == idents
   tied = nearest(measured)
   prove if tied.size > 1 {
     tied[0].ident != tied[1].ident and tied.has(tied[0]) and tied.has(tied[1])
