@@ -374,6 +374,16 @@ proof fn carried_leg_is_one_step(airway: Airway, leg: Leg) {
     and leg.segment == airway.stops[max(at, next)].link
 }
 
+// The segment that a leg carries is its airway's only row between those two waypoints.
+pub proof fn carried_row_is_unique(airways: Airways, name: Text, leg: Leg) {
+  require airways.by_name.get(name) is some(airway) and airway.carries(leg)
+  claim leg.from != leg.to
+  claim every row: Segment {
+    (leg.segment == row)
+      == (row.airway == name and airways.lists(row) and row.joins(leg.from, leg.to))
+  }
+}
+
 // A way can't turn round, since it would be back at the stop that it had just left.
 proof fn way_is_run(airway: Airway, legs: [Leg], from: Ident, to: Ident) {
   require airway.is_way(legs, from, to)

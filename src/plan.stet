@@ -1,4 +1,5 @@
 // Checks every leg of a route against its segment's restrictions.
+import ./airways { carried_row_is_unique }
 import ./charts { Charts }
 import ./diagnostic { Diagnostic }
 import ./expand { Stage, expand, fly_through }
@@ -30,10 +31,43 @@ spec fn obeys_segment(leg: Leg, feet: Int) -> Bool {
     and segment.band.lowest.feet <= feet <= segment.band.highest.feet
 }
 
+spec fn is_safe(leg: Leg, hop: Hop, charts: Charts) -> Bool {
+  :airway(name) = hop.via else return true
+  feet = hop.cruise.altitude.feet
+  any row: Segment { row.airway == name and retraces(leg, row, charts) } and every row: Segment {
+    if row.airway == name and retraces(leg, row, charts) {
+      not (row.direction == :one_way and leg.to == row.from)
+        and row.band.lowest.feet <= feet <= row.band.highest.feet
+    }
+  }
+}
+
+proof fn permitted_leg_is_safe(leg: Leg, hop: Hop, charts: Charts) {
+  require obeys_segment(leg, hop.cruise.altitude.feet)
+  require if hop.via is :airway(name) {
+    charts.airways.by_name.get(name) is some(airway) and airway.carries(leg)
+  }
+
+  claim is_safe(leg, hop, charts)
+
+  if hop.via is :airway(name) {
+    carried_row_is_unique(charts.airways, name, leg)
+    prove leg.segment is some(row) and row.airway == name and retraces(leg, row, charts)
+  }
+}
+
 pub fn Plan.of(route: Route, charts: Charts) -> Plan {
   // No leg escapes the check by being left out, or by being passed off as direct.
   claim if succeeds { is_expansion(result.stages, route, charts) }
   claim if succeeds { is_unbroken(result.stages) }
+
+  // The harm, from the file's side: whatever segment a leg carries, it breaks no row of the airway
+  // that was named.
+  claim if succeeds {
+    every stage in result.stages {
+      every leg in stage.legs { is_safe(leg, stage.hop, charts) }
+    }
+  }
 
   // A route that can be expanded at all passes, unless one of its legs breaks a restriction.
   claim every stages: List<Stage> {
@@ -50,6 +84,14 @@ pub fn Plan.of(route: Route, charts: Charts) -> Plan {
   }
 
   stages = expand_route(route, charts) catch e { fail Refusal { errors: [e] } }
+  prove every stage in stages {
+    every leg in stage.legs {
+      if is_permitted(stage) { is_safe(leg, stage.hop, charts) }
+    }
+  } by {
+    permitted_leg_is_safe(leg, stage.hop, charts)
+  }
+
   approve(stages)
 }
 
