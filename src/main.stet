@@ -34,6 +34,7 @@ claim before report.leg_table(shown, _) {
 }
 
 fn main() -> u8 {
+  claim cli.read<Options> called and (run called) == (cli.read<Options> returned _)
   claim if run returned false or run failed _ { result != 0 }
   claim if run returned true { result == 0 }
 
@@ -108,6 +109,7 @@ fn shown_route(text: Str) -> Text { printf.replace_control_chars(text.words().li
 
 // Prints the route's legs or its errors, and returns whether it passed.
 fn interpret(text: Str, line: Int, loaded: Charts) -> Bool {
+  claim Route.parse called and (Plan.of called) == (Route.parse returned _)
   claim result == (Plan.of returned _)
   claim before Plan.of(planned, _) { Route.parse(text) returns parsed and parsed == planned }
   claim result == (report.leg_table called)

@@ -50,10 +50,8 @@ proof fn permitted_leg_is_safe(leg: Leg, hop: Hop, charts: Charts) {
 
   claim is_safe(leg, hop, charts)
 
-  if hop.via is :airway(name) {
-    carried_row_is_unique(charts.airways, name, leg)
-    prove leg.segment is some(row) and row.airway == name and retraces(leg, row, charts)
-  }
+  // The segment that was checked is the only row that the leg could break.
+  if hop.via is :airway(name) { carried_row_is_unique(charts.airways, name, leg) }
 }
 
 pub fn Plan.of(route: Route, charts: Charts) -> Plan {
@@ -180,16 +178,21 @@ spec fn earns(stage: Stage, warning: Diagnostic, charts: Charts) -> Bool {
   stage.hop.via == :direct
     and stage.legs.first() is some(leg)
     and is_fair_warning(warning, stage.hop, leg, charts)
+    and is_barred(stage.hop, leg, charts)
+}
+
+// Whether the leg retraces some segment, and none of those would allow it.
+spec fn is_barred(hop: Hop, leg: Leg, charts: Charts) -> Bool {
+  any segment: Segment { retraces(leg, segment, charts) } and every segment: Segment {
+    if retraces(leg, segment, charts) {
+      not obeys_segment(Leg { ..leg, segment }, hop.cruise.altitude.feet)
+    }
+  }
 }
 
 fn retracings(hop: Hop, leg: Leg, charts: Charts) -> List<Diagnostic> {
   claim every warning in result { is_fair_warning(warning, hop, leg, charts) }
-  claim (result.size > 0)
-    == (any segment: Segment { retraces(leg, segment, charts) } and every segment: Segment {
-      if retraces(leg, segment, charts) {
-        not obeys_segment(Leg { ..leg, segment }, hop.cruise.altitude.feet)
-      }
-    })
+  claim (result.size > 0) == is_barred(hop, leg, charts)
 
   var warnings = List<Diagnostic>()
   for segment in charts.airways.segments_joining(leg.from, leg.to) {
