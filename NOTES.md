@@ -20,10 +20,14 @@
 ## Other rules
 - A wrong direction is blamed on the airway's token, and a band on the altitude in force, however
   far back that was written. If a waypoint isn't on an airway, whichever is written second is blamed.
+  A gap or an unknown airway is blamed on the airway, and an unknown or unsettled name, or a hop
+  that goes nowhere, on that waypoint.
 - Every broken restriction is reported, in the order flown. Any other mistake stops the route at
   once, before its restrictions are checked. A refused route prints no legs.
 - Directions, bands and gaps play no part in choosing among waypoints that share a name.
 - Candidates tie if their distances, rounded to meters, are at most a meter apart.
+- Candidates are listed in the waypoints file's order, and a hop's warnings in the order that the
+  airways file first names their airways.
 - A hop that ends where it began is refused, even if another waypoint has the same name.
 - The total is added up before rounding, so it can differ a little from the sum of the legs shown.
 - A mistake anywhere in either file stops the run, even if the route doesn't use that row.

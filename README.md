@@ -69,14 +69,43 @@ order. An airway may have gaps, but it may not fork, loop or join the same two w
 
 ## What's proved, and what's only tested
 
-Proved, of the route and the airways once they've been read:
-- In a route that passes, no leg on an airway runs against a one-way segment or outside its band.
-- No leg escapes that check. The legs join up, each hop keeps its altitude, and each leg of a hop
-  along an airway is a segment of that airway.
-- Once a route has been expanded, it's refused only if a leg does break a restriction.
-- Given the distances to a name's candidates, one wins only if it's nearer than all the others.
+Proved, for all files and routes:
+- **Restrictions.** In a route that passes, each leg along an airway is a row of that airway, and
+  neither runs against its direction nor leaves its band.
+- **Legs.** They join up, from the waypoint that the first name means to the one that the last name
+  means, by way of each one between. A hop follows the airway named and never doubles back, and
+  `DCT` is one leg. Each hop has the last altitude written before it.
+- **Names.** A name means a waypoint that has that name and any region written, and is on the
+  adjoining airways. Any other such waypoint is more than a meter farther from the previous one, in
+  whole meters, and the first name has no other. If that doesn't settle a name, the route is
+  refused, and the candidates picked out to be shown are just those that tie.
+- **No false refusals.** A route that has been read passes if its names are settled, each hop leads
+  to a different waypoint that its airway can reach, and no leg breaks a restriction.
+- **Errors.** Once a route has been expanded, each broken restriction gets one error, in the order
+  flown, and there are no others. The error blames the airway or the altitude in force, and names
+  the leg and the segment. The error that's made for a name that can't be settled, or a hop that
+  can't be flown, blames the token that NOTES.md gives. Passing it on from there is only tested.
+- **Warnings.** Each is about a direct hop, and a restriction that it would break on a segment
+  between the same two waypoints. A hop gets none if one of those segments would allow it.
+- **Files.** If a file is accepted, every row is kept, with each column in its place and each
+  segment under its own airway, and nothing is added.
+- **The command.** A table of legs is only made for a route that has just passed. Unless you only
+  ask for help, the exit code is 0 only if there was a route and none was refused.
 
-Only tested, by examples, damaged input, a plain model on 5,000 random worlds and a run with 300,000
-waypoints: reading the files and the route, linking segments into airways, finding a name's
-candidates, that a hop is expanded whenever its airway joins its ends, distances (great circles on a
-sphere, in nautical miles), warnings, which token an error points to, and all that's printed.
+The proofs take these as given, so they're only tested:
+- Splitting text into rows, fields and tokens, and a waypoint from its altitude, reading a name or
+  `DCT`, and where in the line a token lies.
+- Distances, which are great circles on a sphere.
+- That a well-formed file or route is accepted, that a fork, a loop or a repeated segment isn't, and
+  the errors for mistakes in the notation or in a file.
+- That each line of input is answered, against the files that the command line names, and that the
+  errors and warnings which were found all get printed.
+- How things are written: the table and its total, the list of candidates, an error's pointer and
+  line number, and the text of a waypoint, an altitude or a segment.
+
+The proofs don't rule out a crash or an endless loop.
+
+The tests have examples, damaged input, every airways file of up to four rows on four waypoints, and
+a run with 300,000 waypoints. A plain model also predicts the output and exit code for 15,000 routes
+in 5,000 random worlds, which lie on the equator, across the date line, around a pole, meters apart
+or anywhere at all.
