@@ -195,12 +195,20 @@ fn retracings(hop: Hop, leg: Leg, charts: Charts) -> List<Diagnostic> {
   claim (result.size > 0) == is_barred(hop, leg, charts)
 
   var warnings = List<Diagnostic>()
-  for segment in charts.airways.segments_joining(leg.from, leg.to) {
+  retraced = charts.airways.segments_joining(leg.from, leg.to)
+  for at, segment in retraced {
+    // Each segment so far has objected. Without this, the proof takes a long search.
+    invariant (warnings.size > 0) == (at > 0) and every earlier in retraced[..at] {
+      not obeys_segment(Leg { ..leg, segment: earlier }, hop.cruise.altitude.feet)
+    }
+
     objections = direct_violations(hop, leg, segment)
     if objections.is_empty() { return [] }
     warnings.append(objections)
   }
 
+  // The first segment shows that the leg retraces one.
+  prove retraced.size == 0 or retraces(leg, retraced[0], charts)
   warnings
 }
 
