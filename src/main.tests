@@ -83,6 +83,14 @@ test "each line of input is a route, and one refusal makes the exit code 1" with
   })
 }
 
+test "a route that's cut in two doesn't pass because its first half does" with scenarios {
+  with_samples(() => {
+    ran = run_command("-w w -a a", input: "ALPHA/FL240 L9 CHARL\nDCT HOTEL.EH")
+    expect ran.exit_code == 1 and ran.stdout.contains("Total: 2 legs")
+    expect ran.stdout.ends_with("Line 2: DCT HOTEL.EH\nRefused\n")
+  })
+}
+
 test "a typed route is answered at once, and its refusal isn't forgotten" with scenarios {
   with_samples(() => {
     typed = start_command("-w w -a a", has_terminal: true)
@@ -128,7 +136,13 @@ test "damaged input never crashes the command" (damaged: Damaged, position: u16,
     write_file("a", inputs[1])
     ran = run_command("-w w -a a", input: inputs[2])
     expect ran.exit_code is 0..=2
-    expect ran.stdout.contains("Total:") == (ran.exit_code == 0)
+
+    // A new line ending can cut the route in two, and then one half may pass without the other.
+    is_cut = damaged == :routes and new_byte == '\n'
+    passed = ran.stdout.lines().count(line => line.starts_with("Total:"))
+    refused = ran.stdout.lines().count(line => line == "Refused")
+    expect passed + refused <= (if is_cut { 2 } else { 1 })
+    expect (passed > 0 and refused == 0) == (ran.exit_code == 0)
     expect ran.exit_code == 0 or not ran.stderr.is_empty()
   })
 }
