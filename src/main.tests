@@ -44,6 +44,15 @@ test "a route that's refused prints no legs, and exits with 1" with scenarios {
   })
 }
 
+test "a word that's left out is blamed where it's missing, and not further on" with scenarios {
+  with_samples(() => {
+    expect run_command("-w w -a a ALPHA/FL240 BRAVO L9 ECHO").stderr
+      .starts_with("1:13: error: there's no airway BRAVO\n")
+    expect run_command("-w w -a a ALPHA/FL260 L9 UN5 FOXTR DCT GOLF").stderr
+      .starts_with("1:16: error: there's no waypoint UN5\n")
+  })
+}
+
 test "a bad file or command line exits with 2" with scenarios {
   with_samples(() => {
     write_file("bad", "\nL9 ALPHA.EG ZULU.EG both FL100 FL200")
