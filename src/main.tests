@@ -53,6 +53,63 @@ test "a word that's left out is blamed where it's missing, and not further on" w
   })
 }
 
+// Each kind of word that a route has. In the sample files, both waypoints are on the airway.
+table Word    | written: Str  | is_waypoint: Bool | is_via: Bool {
+  waypoint    | "BRAVO"       | true              | false
+  with_change | "CHARL/FL200" | true              | false
+  airway      | "L9"          | false             | true
+  direct      | "DCT"         | false             | true
+  altitude    | "FL200"       | false             | false
+}
+
+// The column of the first word that can't stand where it does, or else of an ending that's too
+// soon. It's none if the words make a route.
+fn column_of_slip(words: [Word]) -> Int? {
+  var column = 1
+  for at, word in words {
+    fits = if at == 0 {
+      word == :with_change
+    } else if at % 2 == 0 {
+      word.is_waypoint
+    } else {
+      word.is_via
+    }
+
+    is_last = at == words.size - 1
+    if not fits or (is_last and (at == 0 or word.is_via)) { return column }
+    if is_last and word == :with_change { return column + "CHARL/".size }
+    column += word.written.size + 1
+  }
+
+  none
+}
+
+fn every_line(size: Int) -> List<List<Word>> {
+  if size == 0 { return [[]] }
+  every_line(size - 1).flat_map(start => Word.all.map(word => start + [word]))
+}
+
+test "however words are left out, added or swapped, the first that's out of place is blamed"
+    with scenarios {
+  var routes = List<Text>(), expected = List<Text>()
+  for size in 1..=6 {
+    for words in every_line(size) {
+      column = column_of_slip(words) else continue
+      routes.push(words.map(word => word.written).join(" "))
+      expected.push("{routes.size}:{column}: error: ")
+    }
+  }
+
+  with_samples(() => {
+    ran = run_command("-w w -a a", input: routes.join("\n"))
+    errors = ran.stderr.lines().filter(line => not line.starts_with(" "))
+    expect ran.exit_code == 1 and errors.size == routes.size
+    for at, error in errors {
+      expect (routes[at], error.first_bytes(expected[at].size)) == (routes[at], expected[at])
+    }
+  })
+}
+
 test "a bad file or command line exits with 2" with scenarios {
   with_samples(() => {
     write_file("bad", "\nL9 ALPHA.EG ZULU.EG both FL100 FL200")
