@@ -22,6 +22,8 @@
   far back that was written. If a waypoint isn't on an airway, whichever is written second is blamed.
   A gap or an unknown airway is blamed on the airway, and an unknown or unsettled name, or a hop
   that goes nowhere, on that waypoint.
+- If a line breaks the notation, the first name up to there that isn't a known waypoint or airway,
+  whichever its place calls for, is blamed. So a missing or extra word is found where it is.
 - Every broken restriction is reported, in the order flown. Any other mistake stops the route at
   once, before its restrictions are checked. A refused route prints no legs.
 - Directions, bands and gaps play no part in choosing among waypoints that share a name.

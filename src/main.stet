@@ -117,7 +117,7 @@ fn interpret(text: Str, line: Int, loaded: Charts) -> Bool {
 
   passed = Plan.of(Route.parse(text), loaded) catch e {
     errors: List<Diagnostic> = match e {
-      Diagnostic(error) => [error]
+      Diagnostic(error) => [route.first_mistake(text, error, loaded)]
       plan.Refusal(refusal) => refusal.errors
     }
 

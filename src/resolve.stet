@@ -84,10 +84,7 @@ fn candidates(fix: Fix, charts: Charts) -> List<Ident> {
   claim if fails error { is_blamed(error.span, fix, charts) }
 
   Fix { mention, arriving, leaving } = fix
-  var found = charts.waypoints.matching(mention.reference)
-  if found.is_empty() {
-    fail mention.span.problem("there's no waypoint {mention.reference}")
-  }
+  var found = charts.namesakes(mention.reference, mention.span)
 
   // When a waypoint and an airway don't meet, whichever is written second is blamed.
   if arriving is some(hop) { found = on_airway(found, hop, mention.span, charts) }

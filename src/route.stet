@@ -1,6 +1,7 @@
 // The route notation, whose grammar is in README.md.
 import ./altitude { Altitude, altitude_examples }
-import ./diagnostic { Span }
+import ./charts { Charts }
+import ./diagnostic { Diagnostic, Span }
 import ./names { Reference }
 
 pub data Route { start: Mention, hops: List<Hop> }
@@ -79,6 +80,27 @@ pub fn Route.parse(line: Str) -> Route {
   Route { start, hops }
 }
 
+// What to report for a line that Route.parse refused with `error`. Waypoints and airways look
+// alike, so after a missing or an extra word, each is read as the other until the notation breaks.
+// Only the charts can tell where that began.
+pub fn first_mistake(line: Str, error: Diagnostic, charts: Charts) -> Diagnostic {
+  for at, token in tokenize(line) {
+    if token.start > error.span.start { break }
+    look_up(token, at % 2 == 0, charts) catch e { return e }
+  }
+
+  error
+}
+
+fn look_up(token: Token, is_waypoint: Bool, charts: Charts) {
+  if is_waypoint {
+    (mention, _) = parse_point(token)
+    _ = charts.namesakes(mention.reference, mention.span)
+  } else if parse_via(token) is :airway(name) {
+    _ = charts.airway(name, token.span())
+  }
+}
+
 fn tokenize(line: Str) -> List<Token> {
   var tokens = List<Token>(), start = 0
   for text in line.split_in(ascii_set(" \t")) {
@@ -91,7 +113,7 @@ fn tokenize(line: Str) -> List<Token> {
 
 fn Token.span(self) -> Span { Span { start: @start, end: @start + @text.size } }
 
-fn Token.unexpected(self, wanted: Str) -> diagnostic.Diagnostic {
+fn Token.unexpected(self, wanted: Str) -> Diagnostic {
   found = if @text.is_empty() { "nothing" } else { "'{@text}'" }
   @span().problem("expected {wanted}, but found {found}")
 }
