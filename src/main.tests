@@ -157,6 +157,20 @@ test "a route that's cut in two doesn't pass because its first half does" with s
   })
 }
 
+test "a comment that ends with a lone CR doesn't hide the route after it" with scenarios {
+  with_samples(() => {
+    ran = run_command("-w w -a a", input: "ALPHA/FL100 L9 BRAVO\n# Tuesday\rECHO/FL240 L9 ALPHA\r")
+    expect ran.exit_code == 1 and ran.stderr.starts_with("3:12: error: leg CHARL.EG to BRAVO.EG")
+  })
+}
+
+test "a comment that ends with a lone CR doesn't hide the nearer namesake" with scenarios {
+  with_samples(() => {
+    write_file("w", sample_waypoints + "# Supplement\rGOLF.EG 51.6 -2\r")
+    expect run_command("-w w -a a ALPHA/FL100 DCT GOLF").stdout.contains("GOLF.EG")
+  })
+}
+
 test "a typed route is answered at once, and its refusal isn't forgotten" with scenarios {
   with_samples(() => {
     typed = start_command("-w w -a a", has_terminal: true)
