@@ -171,6 +171,45 @@ test "a comment that ends with a lone CR doesn't hide the nearer namesake" with 
   })
 }
 
+// The last is what CR LF becomes when it's converted twice.
+table Ending | written: Str {
+  lf         | "\n"
+  cr_lf      | "\r\n"
+  cr         | "\r"
+  cr_cr_lf   | "\r\r\n"
+}
+
+// A blank line gets a space, or else a CR before it and an LF after it would be a single ending.
+fn with_endings(text: Str, endings: [Ending; 16]) -> Text {
+  var rewritten = ""
+  for at, line in text.lines() {
+    rewritten += "{line.pad_end(1)}{endings[at % endings.size].written}"
+  }
+
+  rewritten
+}
+
+test "however each line ends, the answers and their line numbers are the same" (
+  in_waypoints: [Ending; 16],
+  in_airways: [Ending; 16],
+  in_routes: [Ending; 16],
+) with scenarios {
+  routes = """
+    # Monday
+    ALPHA/FL240 L9 CHARL/FL300 UN5 GOLF DCT DELTA
+
+    # Tuesday
+    GOLF/FL300 UN5 CHARL L9 ALPHA
+    FOXTR/FL300 DCT HOTEL
+    """
+  with_samples(() => {
+    plain = run_command("-w w -a a", input: routes)
+    write_file("w", with_endings(sample_waypoints, in_waypoints))
+    write_file("a", with_endings(sample_airways, in_airways))
+    expect run_command("-w w -a a", input: with_endings(routes, in_routes)) == plain
+  })
+}
+
 test "a typed route is answered at once, and its refusal isn't forgotten" with scenarios {
   with_samples(() => {
     typed = start_command("-w w -a a", has_terminal: true)
