@@ -33,5 +33,6 @@
 - A hop that ends where it began is refused, even if another waypoint has the same name.
 - The total is added up before rounding, so it can differ a little from the sum of the legs shown.
 - A mistake anywhere in either file stops the run, even if the route doesn't use that row.
+- In the files and on standard input, a line can end with LF, CR LF or a lone CR.
 - On standard input, blank lines and lines that begin with `#` are skipped, and a refused route
   doesn't stop the later ones. Input with no route at all exits with 2.

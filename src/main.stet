@@ -83,18 +83,20 @@ fn interpret_input(loaded: Charts) -> Bool {
 
   var line = 0, has_route = false, all_passed = true
   io.each_stdin_line(bytes => {
-    line += 1
-    text = bytes.utf8_lossy()
+    piece = bytes.utf8_lossy()
+    for text in rows.split_at_returns(piece) {
+      line += 1
 
-    // Only a whole line can be a comment, so that a stray # can't hide the rest of a route.
-    if text.is_blank() or text.trim_start().starts_with("#") { return }
+      // Only a whole line can be a comment, so that a stray # can't hide the rest of a route.
+      if text.is_blank() or text.trim_start().starts_with("#") { continue }
 
-    if has_route and not is_typed { Console.print("") }
-    if not is_typed { Console.print("Line {line}: {shown_route(text)}") }
-    has_route = true
-    if not interpret(text, line, loaded) {
-      Console.print("Refused")
-      all_passed = false
+      if has_route and not is_typed { Console.print("") }
+      if not is_typed { Console.print("Line {line}: {shown_route(text)}") }
+      has_route = true
+      if not interpret(text, line, loaded) {
+        Console.print("Refused")
+        all_passed = false
+      }
     }
   }) catch e {
     fail BadInput { message: "{e.unquoted()}" }

@@ -257,7 +257,7 @@ test "damaged input never crashes the command" (damaged: Damaged, position: u16,
     expect ran.exit_code is 0..=2
 
     // A new line ending can cut the route in two, and then one half may pass without the other.
-    is_cut = damaged == :routes and new_byte == '\n'
+    is_cut = damaged == :routes and new_byte is some('\n' | '\r')
     passed = ran.stdout.lines().count(line => line.starts_with("Total:"))
     refused = ran.stdout.lines().count(line => line == "Refused")
     expect passed + refused <= (if is_cut { 2 } else { 1 })
