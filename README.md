@@ -86,7 +86,8 @@ Proved, for all files and routes:
   the leg and the segment. The error that's made for a name that can't be settled, or a hop that
   can't be flown, blames the token that NOTES.md gives. Passing it on from there is only tested.
 - **Warnings.** Each is about a direct hop, and a restriction that it would break on a segment
-  between the same two waypoints. A hop gets none if one of those segments would allow it.
+  between the same two waypoints. A hop gets one if none of those segments would allow it, and
+  otherwise it gets none.
 - **Files.** If a file is accepted, every row is kept, with each column in its place and each
   segment under its own airway, and nothing is added.
 - **The command.** A table of legs is only made for a route that has just passed. Unless you only

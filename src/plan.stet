@@ -164,21 +164,37 @@ pub fn Plan.warnings(self, charts: Charts) -> List<Diagnostic> {
     any stage in @stages { earns(stage, warning, charts) }
   }
 
+  // No such hop passes in silence.
+  claim every stage in @stages {
+    if needs_warning(stage, charts) {
+      any warning in result { earns(stage, warning, charts) }
+    }
+  }
+
   var warnings = List<Diagnostic>()
-  for stage in @stages {
+  for at, stage in @stages {
+    invariant every done in @stages[..at] {
+      if needs_warning(done, charts) {
+        any warning in warnings { earns(done, warning, charts) }
+      }
+    }
+
     if stage.hop.via == :direct {
-      warnings.append(retracings(stage.hop, stage.legs[0], charts))
+      found = retracings(stage.hop, stage.legs[0], charts)
+      prove if needs_warning(stage, charts) { found.size > 0 and earns(stage, found[0], charts) }
+      warnings.append(found)
     }
   }
 
   warnings
 }
 
+spec fn needs_warning(stage: Stage, charts: Charts) -> Bool {
+  stage.hop.via == :direct and stage.legs.first() is some(leg) and is_barred(stage.hop, leg, charts)
+}
+
 spec fn earns(stage: Stage, warning: Diagnostic, charts: Charts) -> Bool {
-  stage.hop.via == :direct
-    and stage.legs.first() is some(leg)
-    and is_fair_warning(warning, stage.hop, leg, charts)
-    and is_barred(stage.hop, leg, charts)
+  needs_warning(stage, charts) and is_fair_warning(warning, stage.hop, stage.legs[0], charts)
 }
 
 // Whether the leg retraces some segment, and none of those would allow it.
