@@ -94,7 +94,7 @@ Proved, for all files and routes:
   ask for help, the exit code is 0 only if there was a route and none was refused.
 
 The proofs take these as given, so they're only tested:
-- Splitting text into rows, fields and tokens, and a waypoint from its altitude, reading a name or
+- Splitting text into lines, fields and tokens, and a waypoint from its altitude, reading a name or
   `DCT`, and where in the line a token lies.
 - Distances, which are great circles on a sphere.
 - That a well-formed file or route is accepted, that a fork, a loop or a repeated segment isn't, and
@@ -106,7 +106,7 @@ The proofs take these as given, so they're only tested:
 
 The proofs don't rule out a crash or an endless loop.
 
-The tests have examples, damaged input, every airways file of up to four rows on four waypoints, and
-a run with 300,000 waypoints. A plain model also predicts the output and exit code for 15,000 routes
-in 5,000 random worlds, which lie on the equator, across the date line, around a pole, meters apart
-or anywhere at all.
+The tests have examples, damaged input, mixed line endings, every misordered route of up to six
+words, every airways file of up to four rows on four waypoints, and a run with 300,000 waypoints. A
+plain model also predicts the output and exit code for 15,000 routes in 5,000 random worlds, which
+lie on the equator, across the date line, around a pole, meters apart or anywhere at all.
