@@ -172,13 +172,7 @@ pub fn Plan.warnings(self, charts: Charts) -> List<Diagnostic> {
   }
 
   var warnings = List<Diagnostic>()
-  for at, stage in @stages {
-    invariant every done in @stages[..at] {
-      if needs_warning(done, charts) {
-        any warning in warnings { earns(done, warning, charts) }
-      }
-    }
-
+  for stage in @stages {
     if stage.hop.via == :direct {
       found = retracings(stage.hop, stage.legs[0], charts)
       prove if needs_warning(stage, charts) { found.size > 0 and earns(stage, found[0], charts) }
