@@ -3,8 +3,8 @@
 ## Open questions
 - **Is a direct hop bound by a segment that joins the same two waypoints?** Taken as no: `DCT` uses
   no airway, and otherwise nobody could fly direct underneath a high one. The route passes, with a
-  warning if none of the segments between those two waypoints would have allowed the hop. So with the
-  sample files, `CHARL/FL240 DCT BRAVO` exits with 0, though L9 is one-way the other way. If the
+  warning if none of the segments between those two waypoints would have allowed the hop. So with
+  the sample files, `CHARL/FL240 DCT BRAVO` exits with 0, though L9 is one-way the other way. If the
   spec's "any leg" covers that, the warning should be an error.
 - **Must a climb or a descent fit the bands while it's under way?** The files give no rates of
   climb, so a change is taken to happen at its waypoint, and each leg has one altitude.
@@ -13,8 +13,8 @@
   to choose among those that the airway can reach.
 
 ## Rules that must always hold
-1. No route passes if it flies an airway against a one-way segment, even one that I never spelled out.
-2. No route passes if it flies an airway outside a segment's band, even one that I never spelled out.
+1. No route passes if it flies an airway against a one-way segment, even one I never spelled out.
+2. No route passes if it flies an airway outside a segment's band, even one I never spelled out.
 3. The legs are the route that I wrote: they join up from my first waypoint to my last, along the
    airways that I named, at the altitudes that I gave.
 4. A shared name means the waypoint on the adjoining airway, or otherwise the nearest to the

@@ -86,8 +86,8 @@ Proved, for all files and routes:
   the leg and the segment. The error that's made for a name that can't be settled, or a hop that
   can't be flown, blames the token that NOTES.md gives. Passing it on from there is only tested.
 - **Warnings.** Each is about a direct hop, and a restriction that it would break on a segment
-  between the same two waypoints. A hop gets one if none of those segments would allow it, and
-  otherwise it gets none.
+  between the same two waypoints. A hop is warned about if there are such segments and none of them
+  would allow it, and never otherwise.
 - **Files.** If a file is accepted, every row is kept, with each column in its place and each
   segment under its own airway, and nothing is added.
 - **The command.** A table of legs is only made for a route that has just passed. Unless you only
@@ -106,7 +106,8 @@ The proofs take these as given, so they're only tested:
 
 The proofs don't rule out a crash or an endless loop.
 
-The tests have examples, damaged input, mixed line endings, every misordered route of up to six
-words, every airways file of up to four rows on four waypoints, and a run with 300,000 waypoints. A
-plain model also predicts the output and exit code for 15,000 routes in 5,000 random worlds, which
-lie on the equator, across the date line, around a pole, meters apart or anywhere at all.
+The tests have examples, damaged input, mixed line endings, every wrong order of up to six waypoints,
+airways and altitudes, every airways file of up to four rows on four waypoints, and a run with
+300,000 waypoints. A plain model also predicts the output and exit code for 15,000 routes in 5,000
+random worlds, which lie on the equator, across the date line, around a pole, meters apart or
+anywhere at all.

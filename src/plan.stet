@@ -164,7 +164,7 @@ pub fn Plan.warnings(self, charts: Charts) -> List<Diagnostic> {
     any stage in @stages { earns(stage, warning, charts) }
   }
 
-  // No such hop passes in silence.
+  // A direct hop that its segments would all refuse never passes in silence.
   claim every stage in @stages {
     if needs_warning(stage, charts) {
       any warning in result { earns(stage, warning, charts) }
