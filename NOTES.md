@@ -1,28 +1,28 @@
 # Notes
 
 ## Open questions
-- **Is a direct hop bound by a segment that joins the same two waypoints?** Taken as no: `DCT` uses
-  no airway, and otherwise nobody could fly direct underneath a high one. The route passes, with a
-  warning if none of the segments between those two waypoints would have allowed the hop. So with
-  the sample files, `CHARL/FL240 DCT BRAVO` exits with 0, though L9 is one-way the other way. If the
-  spec's "any leg" covers that, the warning should be an error.
-- **Must a climb or a descent fit the bands while it's under way?** The files give no rates of
-  climb, so a change is taken to happen at its waypoint, and each leg has one altitude.
-- **Is a namesake beyond a gap "on the adjoining airway"?** Taken as yes. If it's the nearer one,
-  it's chosen, and the route is refused for the gap until a region is written. The alternative is
-  to choose among those that the airway can reach.
+None.
 
 ## Rules that must always hold
-1. No route passes if it flies an airway against a one-way segment, even one I never spelled out.
-2. No route passes if it flies an airway outside a segment's band, even one I never spelled out.
+1. No route passes if a leg runs against a one-way segment, even a leg that I never spelled out.
+2. No route passes if a leg is below or above its segment's band, even a leg that I never spelled
+   out. For this rule and the first, a direct hop lies on no segment, and keeps its warning.
 3. The legs are the route that I wrote: they join up from my first waypoint to my last, along the
    airways that I named, at the altitudes that I gave.
 4. A shared name means the waypoint on the adjoining airway, or otherwise the nearest to the
    previous position. If that doesn't settle it, I'm shown the candidates, and nothing is guessed.
 5. Each error points to the token responsible, and one about a restriction names the segment.
 6. I'm never told that a leg breaks a restriction when it doesn't.
+7. Every offer from `--fit` passes when I paste it back with the same files, and flies the same
+   legs, between the same waypoints and along the same airways, as the route that I wrote.
+8. With `--fit`, a route that's refused only for its bands always gets an offer, unless one of its
+   legs allows no level.
+9. `--fit` never changes whether a route passes, its table, its errors or its warnings.
 
 ## Other rules
+- An altitude changes at its waypoint, so each leg has one altitude, and no climb is checked.
+- A namesake beyond a gap counts as on the airway. If it's the nearer one, it's chosen, and the
+  route is refused for the gap until a region is written.
 - A wrong direction is blamed on the airway's token, and a band on the altitude in force, however
   far back that was written. If a waypoint isn't on an airway, whichever is written second is blamed.
   A gap or an unknown airway is blamed on the airway, and an unknown or unsettled name, or a hop
@@ -41,3 +41,7 @@
 - In the files and on standard input, a line can end with LF, CR LF or a lone CR.
 - On standard input, blank lines and lines that begin with `#` are skipped, and a refused route
   doesn't stop the later ones. Input with no route at all exits with 2.
+- Each written altitude begins a stretch for `--fit`, even if it repeats the height before it.
+- An offer compares heights and not units, so going from `FL240` to `24000FT` isn't a change.
+- Pasted back, an offer's direct hops are warned about at their new heights. The warnings play no
+  part in choosing those.
