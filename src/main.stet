@@ -5,7 +5,9 @@ import printf
 import ./airways { Airways }
 import ./charts { Charts }
 import ./diagnostic { Diagnostic }
-import ./plan { Plan }
+import ./expand { Stage }
+import ./fit
+import ./plan { Plan, Refusal }
 import ./report
 import ./route { Route }
 import ./rows { BadRow }
@@ -19,6 +21,7 @@ const bad_input: u8 = 2
 data Options {
   waypoints: cli.File,  // rows of NAME.REGION LATITUDE LONGITUDE
   airways: cli.File,    // rows of AIRWAY FROM TO oneway|both LOWEST HIGHEST
+  fit: Bool,            // if a route breaks only bands, offer it at altitudes that fit
   route: List<Text>,    // with none, each line of standard input is a route
 }
 
@@ -27,6 +30,9 @@ Options is cli.Cli {
 }
 
 type BadInput { message: Text }
+
+// A refusal has the route's stages if it's only for its bands.
+type Verdict = passed | refused(out_of_band: List<Stage>?)
 
 // The only legs that are ever laid out are those of the route that has just passed.
 claim before report.leg_table(shown, _) {
@@ -49,7 +55,7 @@ fn main() -> u8 {
 
 fn run(options: Options) -> Bool {
   claim if succeeds {
-    interpret called and result == not (interpret returned false)
+    interpret called and result == not (interpret returned :refused(_))
   }
 
   known = load(options.waypoints, text => Waypoints.parse(text))
@@ -58,8 +64,10 @@ fn run(options: Options) -> Bool {
     airways: load(options.airways, text => Airways.parse(text, known)),
   }
 
-  if options.route.is_empty() { return interpret_input(loaded) }
-  interpret(options.route.join(" "), 1, loaded)
+  if options.route.is_empty() { return interpret_input(loaded, options.fit) }
+  :refused(out_of_band) = interpret(options.route.join(" "), 1, loaded) else return true
+  if options.fit and out_of_band is some(stages) { print_advice(stages) }
+  false
 }
 
 // Bytes that aren't UTF-8 do no harm in a comment, and `parse` refuses them anywhere else.
@@ -71,9 +79,9 @@ fn load<T: Owned>(file: cli.File, parse: fn(Str) -> T fails BadRow) -> T {
 }
 
 // Answers each line of standard input as it arrives, and returns whether every route passed.
-fn interpret_input(loaded: Charts) -> Bool {
+fn interpret_input(loaded: Charts, wants_fit: Bool) -> Bool {
   claim if succeeds {
-    interpret called and result == not (interpret returned false)
+    interpret called and result == not (interpret returned :refused(_))
   }
 
   is_typed = Terminal.is_terminal(:input)
@@ -93,8 +101,9 @@ fn interpret_input(loaded: Charts) -> Bool {
       if has_route and not is_typed { Console.print("") }
       if not is_typed { Console.print("Line {line}: {shown_route(text)}") }
       has_route = true
-      if not interpret(text, line, loaded) {
+      if interpret(text, line, loaded) is :refused(out_of_band) {
         Console.print("Refused")
+        if wants_fit and out_of_band is some(stages) { print_advice(stages) }
         all_passed = false
       }
     }
@@ -109,25 +118,29 @@ fn interpret_input(loaded: Charts) -> Bool {
 
 fn shown_route(text: Str) -> Text { printf.replace_control_chars(text.words().list().join(" ")) }
 
-// Prints the route's legs or its errors, and returns whether it passed.
-fn interpret(text: Str, line: Int, loaded: Charts) -> Bool {
+// Prints the route's legs or its errors.
+fn interpret(text: Str, line: Int, loaded: Charts) -> Verdict {
   claim Route.parse called and (Plan.of called) == (Route.parse returned _)
-  claim result == (Plan.of returned _)
+  claim (result is :passed) == (Plan.of returned _)
   claim before Plan.of(planned, _) { Route.parse(text) returns parsed and parsed == planned }
-  claim result == (report.leg_table called)
-  claim result or Console.print never called
+  claim (result is :passed) == (report.leg_table called)
+  claim result is :passed or Console.print never called
 
   passed = Plan.of(Route.parse(text), loaded) catch e {
-    errors: List<Diagnostic> = match e {
-      Diagnostic(error) => [route.first_mistake(text, error, loaded)]
-      plan.Refusal(refusal) => refusal.errors
+    Refusal { errors, out_of_band } = match take e {
+      Diagnostic(error) => Refusal { errors: [route.first_mistake(text, error, loaded)] }
+      Refusal(refusal) => refusal
     }
 
     for error in errors { io.print_error(error.render("error", text, line)) }
-    return false
+    return :refused(out_of_band)
   }
 
   for warning in passed.warnings(loaded) { io.print_error(warning.render("warning", text, line)) }
   Console.print(report.leg_table(passed, loaded.waypoints))
-  true
+  :passed
+}
+
+fn print_advice(stages: [Stage]) {
+  for leg in fit.misfits(stages) { Console.print("No fit: leg {leg.from} to {leg.to}") }
 }

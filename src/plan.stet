@@ -18,7 +18,8 @@ import ./segment { Breach, Segment }
 pub type Plan { pub readonly stages: List<Stage> }
   claim every stage in @stages { is_permitted(stage) }
 
-pub data Refusal { errors: List<Diagnostic> }
+// `out_of_band` has the route's stages if it's refused only for its bands.
+pub data Refusal { errors: List<Diagnostic>, out_of_band: List<Stage>? = none }
 
 // The rule in the spec's words. It's deliberately separate from Segment.breaches, which it checks.
 pub spec fn is_permitted(stage: Stage) -> Bool {
@@ -130,8 +131,9 @@ fn approve(take stages: List<Stage>) -> Plan {
     errors.append(violations(stage))
   }
 
-  if not errors.is_empty() { fail Refusal { errors } }
-  Plan { stages }
+  if errors.is_empty() { return Plan { stages } }
+  is_wrong_way = stages.any(stage => stage.legs.any(leg => leg.is_wrong_way()))
+  fail Refusal { errors, out_of_band: if is_wrong_way { none } else { stages } }
 }
 
 fn violations(stage: Stage) -> List<Diagnostic> {

@@ -81,6 +81,8 @@ pub fn Segment.other_end(self, end: Ident) -> Ident? {
   if end == @from { @to } else if end == @to { @from } else { none }
 }
 
+pub fn Segment.bars_entry(self, entry: Ident) -> Bool { @direction == :one_way and entry != @from }
+
 // The restrictions broken by a leg that flies the segment from the end `entry`.
 pub fn Segment.breaches(self, entry: Ident, feet: Int) -> List<Breach> {
   claim result.has(:wrong_way) == (@direction == :one_way and entry != @from)
@@ -88,7 +90,7 @@ pub fn Segment.breaches(self, entry: Ident, feet: Int) -> List<Breach> {
   claim result.has(:too_high) == (feet > @band.highest.feet)
 
   var found = List<Breach>()
-  if @direction == :one_way and entry != @from { found.push(:wrong_way) }
+  if @bars_entry(entry) { found.push(:wrong_way) }
   if feet < @band.lowest.feet { found.push(:too_low) }
   if feet > @band.highest.feet { found.push(:too_high) }
   found

@@ -1,0 +1,61 @@
+// These tests run the real main with --fit, on waypoints that are 60 NM to a degree apart.
+import server/scenarios { CommandResult, run_command }
+import ./main
+
+const waypoints_text = """
+  ALPHA.EG 0 0
+  BRAVO.EG 0 1
+  CHARL.EG 0 2
+  DELTA.LF 0 3
+  ECHO.LF 0 4
+  FOXTR.LF 0 6
+  GOLF.LF 0 7
+  DELTA.EG 1 2
+  """
+
+const one_way_airways = """
+  L9 ALPHA.EG BRAVO.EG both 3000FT FL460
+  L9 BRAVO.EG CHARL.EG oneway FL100 FL285
+  L9 CHARL.EG DELTA.LF both 3000FT FL460
+  L9 DELTA.LF ECHO.LF both 3000FT FL460
+  """
+
+// Lays L9 from ALPHA onward, with a segment for each band.
+fn airway_with(bands: [Str]) -> Text {
+  stops = waypoints_text.lines().map(line => line.cut(' ').0)
+  var rows = ""
+  for at, band in bands { rows += "L9 {stops[at]} {stops[at + 1]} both {band}\n" }
+  rows
+}
+
+// What --fit adds to the output for a route. It mustn't change anything else.
+fn advice(airways_text: Str, route: Str) -> Text {
+  var added = ""
+  files = [("w", waypoints_text), ("a", airways_text)]
+  scenarios.run(main.main, autostart: false, files: files.map(x => (x.0, x.1.bytes)), () => {
+    plain = run_command("-w w -a a {route}")
+    fitted = run_command("--fit -w w -a a {route}")
+    added = fitted.stdout.trim_prefix(plain.stdout)
+    expect fitted == CommandResult { ..plain, stdout: plain.stdout + added }
+  })
+
+  added
+}
+
+test "each leg that allows no level is named, in the order flown" with scenarios {
+  airways_text = airway_with(["FL245 FL255", "FL065 FL195", "FL250 FL250", "3000FT FL460"])
+  expect advice(airways_text, "ECHO/FL240 L9 ALPHA")
+    == "No fit: leg DELTA.LF to CHARL.EG\nNo fit: leg BRAVO.EG to ALPHA.EG\n"
+}
+
+test "a route that passes, or is refused for more than its bands, gets no advice" with scenarios {
+  route = each(
+    "ALPHA/FL350 L9 BRAVO/FL270 L9 CHARL/FL350 L9 ECHO",
+    "CHARL/FL350 DCT BRAVO",
+    "ECHO/FL350 L9 ALPHA",
+    "ALPHA/FL350 L9 ECHO/FL270 L9 ALPHA",
+    "ALPHA/FL350 L9 ECHO DCT ZULU",
+    "ALPHA/FL350 L9 ECHO L9",
+  )
+  expect advice(one_way_airways, route) == ""
+}
