@@ -1,9 +1,52 @@
 // What --fit says about a route that's refused only for its bands.
+import ./altitude { Altitude }
+import ./charts { Charts }
 import ./expand { Stage }
 import ./leg { Leg }
-import ./levels { legs_of }
+import ./levels { Flown, legs_of }
+import ./waypoints { Waypoints }
 
-// The legs that allow no level, in the order flown.
-pub fn misfits(stages: [Stage]) -> List<Leg> {
-  legs_of(stages).filter(flown => flown.nearest_level() is none).map(flown => flown.leg)
+// `no_fit` has the legs that allow no level, in the order flown.
+pub type Advice = no_fit(List<Leg>) | offers(List<Offer>)
+
+// `moved_meters` is the length of the legs that aren't at their written height.
+pub data Offer { style: Style, route: Text, moved_meters: F64 }
+
+pub table Style | title: Str {
+  steady        | "Steady"
+}
+
+pub fn advise(stages: [Stage], charts: Charts) -> Advice {
+  legs = legs_of(stages)
+  misfits = legs.filter(flown => flown.nearest_level() is none)
+  if not misfits.is_empty() { return :no_fit(misfits.map(flown => flown.leg)) }
+
+  var offers = List<Offer>()
+  if levels.steady(legs) is some(heights) { offers.push(offer(:steady, legs, heights, charts)) }
+  :offers(offers)
+}
+
+fn offer(style: Style, legs: [Flown], heights: [Int], charts: Charts) -> Offer {
+  var moved_meters = 0.0
+  for at, flown in legs {
+    if heights[at] != flown.written_feet() { moved_meters += flown.meters(charts.waypoints) }
+  }
+
+  Offer { style, route: write_route(legs, heights, charts.waypoints), moved_meters }
+}
+
+// A hop is written wherever the dispatcher began one, and wherever the height changes.
+fn write_route(legs: [Flown], heights: [Int], known: Waypoints) -> Text {
+  var route = ""
+  for at, flown in legs {
+    Flown { hop, leg } = flown
+    if at == 0 or heights[at] != heights[at - 1] {
+      altitude = Altitude { ..hop.cruise.altitude, feet: heights[at] }
+      route += "{known.reference_to(leg.from)}/{altitude} {hop.via} "
+    } else if hop.via_span != legs[at - 1].hop.via_span {
+      route += "{known.reference_to(leg.from)} {hop.via} "
+    }
+  }
+
+  route + "{known.reference_to(legs[legs.size - 1].leg.to)}"
 }

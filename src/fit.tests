@@ -28,11 +28,19 @@ fn airway_with(bands: [Str]) -> Text {
   rows
 }
 
+fn with_files(airways_text: Str, scene: fn()) {
+  scenarios.run(
+    main.main,
+    autostart: false,
+    files: [("w", waypoints_text), ("a", airways_text)],
+    scene,
+  )
+}
+
 // What --fit adds to the output for a route. It mustn't change anything else.
 fn advice(airways_text: Str, route: Str) -> Text {
   var added = ""
-  files = [("w", waypoints_text), ("a", airways_text)]
-  scenarios.run(main.main, autostart: false, files: files.map(x => (x.0, x.1.bytes)), () => {
+  with_files(airways_text, () => {
     plain = run_command("-w w -a a {route}")
     fitted = run_command("--fit -w w -a a {route}")
     added = fitted.stdout.trim_prefix(plain.stdout)
@@ -58,4 +66,46 @@ test "a route that passes, or is refused for more than its bands, gets no advice
     "ALPHA/FL350 L9 ECHO L9",
   )
   expect advice(one_way_airways, route) == ""
+}
+
+test "an altitude is written only where the height changes, whatever its unit" with scenarios {
+  airways_text = airway_with(["FL065 FL245", "3000FT FL460", "FL065 FL245", "3000FT FL460"])
+  expect advice(airways_text, "ALPHA/FL300 L9 BRAVO/FL310 L9 CHARL/FL300 L9 DELTA/24000FT L9 ECHO")
+    == """
+      Steady: ALPHA/FL240 L9 BRAVO/FL310 L9 CHARL/FL240 L9 DELTA.LF L9 ECHO
+        120.1 NM at another altitude
+
+      """
+}
+
+test "an altitude that's written again begins a new stretch" with scenarios {
+  expect advice(one_way_airways, "ALPHA/FL350 L9 BRAVO/FL350 L9 CHARL/35000FT L9 ECHO") == """
+    Steady: ALPHA/FL350 L9 BRAVO/FL270 L9 CHARL/35000FT L9 ECHO
+      60.0 NM at another altitude
+
+    """
+}
+
+test "on standard input, an offer follows its route's refusal" with scenarios {
+  input = "ECHO/FL350 L9 ALPHA\nBRAVO/FL050 L9 CHARL\nALPHA/FL350 L9 BRAVO\n"
+  stdout = """
+    Line 1: ECHO/FL350 L9 ALPHA
+    Refused
+
+    Line 2: BRAVO/FL050 L9 CHARL
+    Refused
+    Steady: BRAVO/FL110 L9 CHARL
+      60.0 NM at another altitude
+
+    Line 3: ALPHA/FL350 L9 BRAVO
+    LEG  FROM      TO        VIA    NM  ALTITUDE
+      1  ALPHA.EG  BRAVO.EG  L9   60.0  FL350
+    Total: 1 leg, 60.0 NM
+
+    """
+  with_files(one_way_airways, () => {
+    stderr = run_command("-w w -a a", input: input).stderr
+    expect run_command("-w w -a a --fit", input: input)
+      == CommandResult { exit_code: 1, stdout, stderr }
+  })
 }

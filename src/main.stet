@@ -66,7 +66,7 @@ fn run(options: Options) -> Bool {
 
   if options.route.is_empty() { return interpret_input(loaded, options.fit) }
   :refused(out_of_band) = interpret(options.route.join(" "), 1, loaded) else return true
-  if options.fit and out_of_band is some(stages) { print_advice(stages) }
+  if options.fit and out_of_band is some(stages) { print_advice(stages, loaded) }
   false
 }
 
@@ -103,7 +103,7 @@ fn interpret_input(loaded: Charts, wants_fit: Bool) -> Bool {
       has_route = true
       if interpret(text, line, loaded) is :refused(out_of_band) {
         Console.print("Refused")
-        if wants_fit and out_of_band is some(stages) { print_advice(stages) }
+        if wants_fit and out_of_band is some(stages) { print_advice(stages, loaded) }
         all_passed = false
       }
     }
@@ -141,6 +141,6 @@ fn interpret(text: Str, line: Int, loaded: Charts) -> Verdict {
   :passed
 }
 
-fn print_advice(stages: [Stage]) {
-  for leg in fit.misfits(stages) { Console.print("No fit: leg {leg.from} to {leg.to}") }
+fn print_advice(stages: [Stage], loaded: Charts) {
+  for line in report.advice_lines(fit.advise(stages, loaded)) { Console.print(line) }
 }

@@ -113,6 +113,12 @@ pub fn Waypoints.matching(self, reference: Reference) -> List<Ident> {
   @by_name.get(reference.name) else []
 }
 
+// Names the waypoint, with its region just if its name is shared.
+pub fn Waypoints.reference_to(self, ident: Ident) -> Reference {
+  is_shared = @by_name.get(ident.name) is some(namesakes) and namesakes.size > 1
+  Reference { name: ident.name, region: if is_shared { ident.region } else { none } }
+}
+
 pub fn Waypoints.position(self, ident: Ident) -> Position {
   @by_ident.get(ident)?.position else panic("an Ident is checked against this file as it's read")
 }
