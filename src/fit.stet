@@ -14,15 +14,18 @@ pub data Offer { style: Style, route: Text, moved_meters: F64 }
 
 pub table Style | title: Str {
   steady        | "Steady"
+  stepped       | "Stepped"
 }
 
 pub fn advise(stages: [Stage], charts: Charts) -> Advice {
   legs = legs_of(stages)
-  misfits = legs.filter(flown => flown.nearest_level() is none)
-  if not misfits.is_empty() { return :no_fit(misfits.map(flown => flown.leg)) }
+  stepped = levels.stepped(legs, charts.waypoints)
+    else return :no_fit(legs.filter(flown => flown.nearest_level() is none).map(flown => flown.leg))
+  steady = levels.steady(legs)
 
   var offers = List<Offer>()
-  if levels.steady(legs) is some(heights) { offers.push(offer(:steady, legs, heights, charts)) }
+  if steady is some(heights) { offers.push(offer(:steady, legs, heights, charts)) }
+  if steady != stepped { offers.push(offer(:stepped, legs, stepped, charts)) }
   :offers(offers)
 }
 

@@ -109,3 +109,48 @@ test "on standard input, an offer follows its route's refusal" with scenarios {
       == CommandResult { exit_code: 1, stdout, stderr }
   })
 }
+
+test "a stepped offer adds waypoints where the height changes partway along a hop" with scenarios {
+  expect advice(one_way_airways, "alpha.eg/fl350 l9 echo") == """
+    Steady: ALPHA/FL270 L9 ECHO
+      240.2 NM at another altitude
+    Stepped: ALPHA/FL350 L9 BRAVO/FL270 L9 CHARL/FL350 L9 ECHO
+      60.0 NM at another altitude
+
+    """
+}
+
+test "a short hump comes down to its nearer neighbor, and a long one stays" with scenarios {
+  (low, middle, wide) = ("FL065 FL245", "FL065 FL285", "3000FT FL460")
+  expect advice(airway_with([low, wide, middle, wide, wide, low]), "ALPHA/FL360 L9 GOLF") == """
+    Steady: ALPHA/FL240 L9 GOLF
+      420.3 NM at another altitude
+    Stepped: ALPHA/FL240 L9 BRAVO/FL280 L9 DELTA.LF/FL360 L9 FOXTR/FL240 L9 GOLF
+      240.2 NM at another altitude
+
+    """
+}
+
+test "a direct hop allows every level, so a dip there is flattened" with scenarios {
+  airways_text = """
+    L9 ALPHA.EG BRAVO.EG both FL105 FL460
+    L9 CHARL.EG DELTA.LF both FL080 FL460
+    L9 DELTA.LF ECHO.LF both 3000FT FL460
+    """
+  expect advice(airways_text, "ALPHA/6500FT L9 BRAVO DCT CHARL L9 ECHO") == """
+    Steady: ALPHA/10500FT L9 BRAVO DCT CHARL L9 ECHO
+      240.2 NM at another altitude
+    Stepped: ALPHA/10500FT L9 BRAVO/8500FT DCT CHARL L9 DELTA.LF/6500FT L9 ECHO
+      180.1 NM at another altitude
+
+    """
+}
+
+test "bands that share no level get only a stepped offer, which keeps its hump" with scenarios {
+  airways_text = airway_with(["FL065 FL195", "FL245 FL460", "FL065 FL195", "3000FT FL460"])
+  expect advice(airways_text, "ALPHA/FL220 L9 DELTA") == """
+    Stepped: ALPHA/FL180 L9 BRAVO/FL260 L9 CHARL/FL180 L9 DELTA.LF
+      180.1 NM at another altitude
+
+    """
+}

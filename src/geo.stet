@@ -1,7 +1,7 @@
 // Positions on a spherical Earth, and the distances between them.
 
 const earth_radius_meters = 6_371_008.8  // The mean radius of WGS 84.
-const meters_per_nautical_mile = 1852.0
+pub const meters_per_nautical_mile = 1852.0
 
 pub type Latitude = F64 where -90.0 <= it <= 90.0
 pub type Longitude = F64 where -180.0 <= it <= 180.0

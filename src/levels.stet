@@ -1,11 +1,15 @@
 // Chooses the heights at which a route's legs would fit their bands. All heights are in feet.
 import ./expand { Stage }
+import ./geo { meters_per_nautical_mile }
 import ./leg { Leg }
-import ./route { Hop }
+import ./route { Cruise, Hop }
 import ./waypoints { Waypoints }
 
 // Levels are this far apart, so odd stays odd and even stays even.
 const level_spacing = 2000
+
+// A hump or a dip is only flattened if it's shorter than this.
+const short_run_miles = 100.0
 
 // A leg, and the hop that it's part of.
 pub data Flown { hop: Hop, leg: Leg }
@@ -59,4 +63,65 @@ pub fn steady(legs: [Flown]) -> List<Int>? {
   }
 
   heights
+}
+
+// A height for each leg: its own nearest level, with short humps and dips flattened. It's none if
+// a leg allows no level.
+pub fn stepped(legs: [Flown], known: Waypoints) -> List<Int>? {
+  var runs = List<Run>()
+  for at, flown in legs {
+    add_run(edit runs, Run {
+      cruise: flown.hop.cruise,
+      feet: try flown.nearest_level(),
+      limits: flown.limits(),
+      meters: flown.meters(known),
+      end: at + 1,
+    })
+  }
+
+  var heights = List<Int>()
+  for run in runs { heights.grow_to(run.end, run.feet) }
+  heights
+}
+
+// Consecutive legs of one stretch at one level, from the previous run's end up to the index `end`.
+data Run { cruise: Cruise, feet: Int, limits: Limits, meters: F64, end: Size }
+
+// Adds a run, and flattens all that it exposes. One pass is enough, since the order of the moves
+// makes no difference: a run can only move away from the written altitude, so while it's free to
+// move, neither of its neighbors is.
+fn add_run(edit runs: List<Run>, take added: Run) {
+  var next = added
+  while runs.last() is some(last) and last.cruise == next.cruise {
+    feet = if last.feet == next.feet {
+      last.feet
+    } else {
+      before = runs.get(runs.size - 2) else break
+      last.flattened(before, next) else break
+    }
+
+    if feet == next.feet {
+      next = last.joined(next, feet)
+    } else {
+      runs[runs.size - 2] = runs[runs.size - 2].joined(last, feet)
+    }
+
+    _ = runs.pop()
+  }
+
+  runs.push(next)
+}
+
+// The level that the run moves to, if it's a short hump or dip, and its legs allow that.
+fn Run.flattened(self, before: Run, after: Run) -> Int? {
+  if before.cruise != @cruise or after.cruise != @cruise { return none }
+  if @meters / meters_per_nautical_mile >= short_run_miles { return none }
+
+  (lower, higher) = (min(before.feet, after.feet), max(before.feet, after.feet))
+  feet = if @feet > higher { higher } else if @feet < lower { lower } else { return none }
+  if @limits.allow(feet) { feet } else { none }
+}
+
+fn Run.joined(self, next: Run, feet: Int) -> Run {
+  Run { ..next, feet, limits: @limits.intersection(next.limits), meters: @meters + next.meters }
 }
