@@ -349,12 +349,16 @@ const kinds_of_outcome: List<Text> = [
   "is above",
 ]
 
+fn World.write_files(self) {
+  write_file("w", @points.map(point => point.row()).join("\n"))
+  write_file("a", @edges.map(edge => edge.row()).join("\n"))
+}
+
 // Runs the command on a world and its routes, and returns all that it printed.
 fn compare(seed: Int) -> Text {
   var rng = random.new(u64(seed))
   world = random_world(edit rng, Layout.all[seed % Layout.all.size])
-  write_file("w", world.points.map(point => point.row()).join("\n"))
-  write_file("a", world.edges.map(edge => edge.row()).join("\n"))
+  world.write_files()
 
   var input = "", stdout = List<Text>(), stderr = List<Text>(), exit_code = 0
   for line in 1..=routes_per_world {
@@ -380,5 +384,221 @@ test "the command agrees with the model, on plenty of each outcome" with scenari
     for seed in 0..5000 { printed.push(compare(seed)) }
     rare = kinds_of_outcome.filter(kind => printed.count(text => text.contains(kind)) < 300)
     expect rare == []
+  })
+}
+
+// The rest is the model of --fit. It needs longer routes, and bands that are thousands of feet
+// deep.
+
+fn height_of(feet: Int, is_flight_level: Bool) -> Height {
+  shown = if is_flight_level { "FL{(feet / 100).zero_pad(3)}" } else { "{feet}FT" }
+  Height { feet, written: shown, shown }
+}
+
+// A multiple of 500 feet from `lowest` on, or now and then a foot more.
+fn random_height(edit rng: Rng, lowest: Int, choices: Int) -> Height {
+  feet = lowest + 500 * rng.below(choices)
+  if rng.below(8) == 0 { height_of(feet + 1, false) } else { height_of(feet, rng.below(3) > 0) }
+}
+
+// J1 and J2 both follow the points eastward. The bands cluster high, low or anywhere.
+fn banded_world(edit rng: Rng) -> World {
+  var points = List<Point>(), edges = List<Edge>(), east = 0
+  longest = [degree / 2, degree, 2 * degree][rng.below(3)]
+  for id in "AX BX CX DX EX BY FX GX HX IX JX BZ KX EY".words() {
+    east += rng.below(longest)
+    points.push(Point { name: id[..1], region: id[1..], north: rng.below(degree / 10), east })
+  }
+
+  (floors, ceilings) = [(24, 1), (1, 24), (24, 24)][rng.below(3)]
+  for airway in ["J1", "J2"] {
+    for at in 1..points.size {
+      low = random_height(edit rng, 0, floors)
+      high = random_height(edit rng, max(low.feet / 500 * 500 + 1000, 13_000 - 500 * ceilings), 12)
+      is_one_way = rng.below(20) == 0
+      edges.push(Edge { airway, from: points[at - 1], to: points[at], is_one_way, low, high })
+    }
+  }
+
+  World { points, edges }
+}
+
+fn banded_trip(edit rng: Rng, world: World) -> Trip {
+  hops = 1 + rng.below(4)
+  var trip = Trip {}
+  for at in 0..=hops {
+    point = world.points[rng.below(world.points.size)]
+    region: Text? = if rng.below(4) > 0 { point.region } else { none }
+    written = if region is none { point.name } else { point.id() }
+    token = trip.write(edit rng, if at == 0 { [""] } else { [" ", "  "] }, written)
+
+    var change: Change? = none
+    if at == 0 or (at < hops and rng.below(3) == 0) {
+      height = if at > 0 and rng.below(3) == 0 {
+        trip.cruise(at - 1).height
+      } else {
+        random_height(edit rng, 0, 28)
+      }
+
+      change = Change { height, token: trip.write(edit rng, ["/"], height.written) }
+    }
+
+    trip.fixes.push(Fix { name: point.name, region, token, change })
+    if at == hops { break }
+    via = ["J1", "J1", "J2", "J2", "DCT"][rng.below(5)]
+    via_token = trip.write(edit rng, [" "], via)
+    trip.vias.push(via_token)
+  }
+
+  trip
+}
+
+fn World.allows(self, leg: Flown, feet: Int) -> Bool {
+  index = leg.edge else return true
+  @edges[index].low.feet <= feet <= @edges[index].high.feet
+}
+
+// Tries each level in turn, going out from the first leg's written altitude.
+fn World.nearest_level(self, legs: [Flown]) -> Int? {
+  written = legs[0].cruise.height.feet
+  for steps in 0..20 {
+    for feet in [written - 2000 * steps, written + 2000 * steps] {
+      if legs.all(leg => @allows(leg, feet)) { return feet }
+    }
+  }
+
+  none
+}
+
+fn World.steady(self, legs: [Flown]) -> List<Int>? {
+  var heights = List<Int>()
+  for leg in legs {
+    heights.push(try @nearest_level(legs.filter(other => other.cruise.token == leg.cruise.token)))
+  }
+
+  heights
+}
+
+data Move { start: Int, end: Int, feet: Int }
+
+// Every move that a run could make now.
+fn World.moves(self, legs: [Flown], heights: [Int]) -> List<Move> {
+  var moves = List<Move>()
+  for start in 1..legs.size {
+    var end = start
+    while end < legs.size and heights[end] == heights[start] { end += 1 }
+    if end == legs.size or legs[start - 1].cruise.token != legs[end].cruise.token { continue }
+
+    (before, level, after) = (heights[start - 1], heights[start], heights[end])
+    is_hump_or_dip = (before < level and after < level) or (before > level and after > level)
+    feet = if (before - level).abs() < (after - level).abs() { before } else { after }
+    run = legs[start..end]
+    is_short = run.sum(leg => leg.from.meters_to(leg.to)) < 185_200.0
+    if is_hump_or_dip and is_short and run.all(leg => @allows(leg, feet)) {
+      moves.push(Move { start, end, feet })
+    }
+  }
+
+  moves
+}
+
+// The moves are made in a random order, which mustn't matter.
+fn World.flattened(self, edit rng: Rng, legs: [Flown], take heights: List<Int>) -> List<Int> {
+  moves = @moves(legs, heights)
+  move = rng.choice(moves) else return heights
+  for at in move.start..move.end { heights[at] = move.feet }
+  @flattened(edit rng, legs, heights)
+}
+
+fn World.offered_name(self, point: Point) -> Text {
+  if @points.count(other => other.name == point.name) > 1 { point.id() } else { point.name }
+}
+
+fn World.offer(self, title: Str, legs: [Flown], heights: [Int]) -> List<Text> {
+  var words = List<Text>(), meters = 0.0
+  for at, leg in legs {
+    is_change = heights.get(at - 1) != heights[at]
+    if is_change or legs[at - 1].via != leg.via {
+      height = height_of(heights[at], leg.cruise.height.shown.starts_with("FL"))
+      words.push(@offered_name(leg.from) + if is_change { "/{height.shown}" } else { "" })
+      words.push(leg.via.text)
+    }
+
+    if at == legs.size - 1 { words.push(@offered_name(leg.to)) }
+    if heights[at] != leg.cruise.height.feet { meters += leg.from.meters_to(leg.to) }
+  }
+
+  ["{title}: {words.join(" ")}", "{miles(meters)} NM at another altitude"]
+}
+
+// The lines that --fit adds for the trip. `seen` counts the kinds of case that come up.
+fn model_fit(edit rng: Rng, world: World, trip: Trip, edit seen: Map<Text, Int>) -> List<Text> {
+  legs = fly(world, trip) catch _ { return [] }
+  if legs.all(leg => world.allows(leg, leg.cruise.height.feet)) { return [] }
+  edges = world.edges
+  if legs.any(leg => leg.edge is some(at) and edges[at].is_one_way and leg.to == edges[at].from) {
+    seen.increment("wrong way too")
+    return []
+  }
+
+  misfits = legs.filter(leg => world.nearest_level([leg]) is none)
+  if not misfits.is_empty() {
+    seen.increment("no fit")
+    return misfits.map(leg => "No fit: leg {leg.from.id()} to {leg.to.id()}")
+  }
+
+  nearest = legs.filter_map(leg => world.nearest_level([leg]))
+  heights = world.flattened(edit rng, legs, nearest)
+  if heights != nearest {
+    seen.increment(if heights < nearest { "hump" } else { "dip" })
+  }
+
+  stepped = world.offer("Stepped", legs, heights)
+  steady = world.steady(legs).map(found => world.offer("Steady", legs, found)) else []
+  is_same = steady.first()?.trim_prefix("Steady") == stepped[0].trim_prefix("Stepped")
+  seen.increment(if steady.is_empty() { "stepped" } else if is_same { "steady" } else { "both" })
+  if is_same { steady } else { steady + stepped }
+}
+
+// Pastes the offer back, and compares its table's legs with those of the trip.
+fn check_pasted(offer: Str, legs: [Flown]) {
+  ran = run_command("-w w -a a {offer}")
+  rows = ran.stdout.lines().filter(line => line.starts_with(" "))
+  expect (offer, ran.exit_code) == (offer, 0)
+  expect rows.map(row => row.words().list()[1..4].join(" "))
+    == legs.map(leg => "{leg.from.id()} {leg.to.id()} {leg.via.text}")
+}
+
+fn compare_fit(seed: Int, edit seen: Map<Text, Int>) {
+  var rng = random.new(u64(seed))
+  world = banded_world(edit rng)
+  world.write_files()
+
+  var input = "", stdout = List<Text>()
+  for line in 1..=routes_per_world {
+    trip = banded_trip(edit rng, world)
+    added = model_fit(edit rng, world, trip, edit seen)
+    input += "{trip.line}\n"
+    stdout.extend(model(world, trip).stdout(trip, line) + added)
+    for text in added {
+      if text.cut_text(": ") is ("Steady" | "Stepped", some(offer)) {
+        check_pasted(offer, fly(world, trip))
+      }
+    }
+  }
+
+  plain = run_command("-w w -a a", input: input)
+  ran = run_command("-w w -a a --fit", input: input)
+  expect (seed, unpadded(ran.stdout)) == (seed, stdout)
+  expect (seed, ran.stderr, ran.exit_code) == (seed, plain.stderr, plain.exit_code)
+}
+
+test "--fit agrees with the model, and its offers pass when they're pasted back" with scenarios {
+  set_time_limit(120s)
+  scenarios.run(main.main, autostart: false, () => {
+    var seen = Map<Text, Int>()
+    for seed in 0..1200 { compare_fit(seed, edit seen) }
+    kinds = ["wrong way too", "no fit", "steady", "stepped", "both", "hump", "dip"]
+    expect kinds.filter(kind => (seen.get(kind) else 0) < 100) == []
   })
 }
