@@ -4,6 +4,8 @@ import ./charts { Charts }
 import ./expand { Stage }
 import ./leg { Leg }
 import ./levels { Flown, legs_of }
+import ./plan { Plan }
+import ./route { Route }
 import ./waypoints { Waypoints }
 
 // `no_fit` has the legs that allow no level, in the order flown.
@@ -30,12 +32,15 @@ pub fn advise(stages: [Stage], charts: Charts) -> Advice {
 }
 
 fn offer(style: Style, legs: [Flown], heights: [Int], charts: Charts) -> Offer {
+  route = write_route(legs, heights, charts.waypoints)
+  if not pastes_back(route, legs, heights, charts) { panic("an offer flies the route's own legs") }
+
   var moved_meters = 0.0
   for at, flown in legs {
     if heights[at] != flown.written_feet() { moved_meters += flown.meters(charts.waypoints) }
   }
 
-  Offer { style, route: write_route(legs, heights, charts.waypoints), moved_meters }
+  Offer { style, route, moved_meters }
 }
 
 // A hop is written wherever the dispatcher began one, and wherever the height changes.
@@ -52,4 +57,17 @@ fn write_route(legs: [Flown], heights: [Int], known: Waypoints) -> Text {
   }
 
   route + "{known.reference_to(legs[legs.size - 1].leg.to)}"
+}
+
+// Reads the text as any route would be read, to see that it passes with these legs and heights.
+fn pastes_back(route: Str, legs: [Flown], heights: [Int], charts: Charts) -> Bool {
+  passed = Plan.of(Route.parse(route), charts) catch _ { return false }
+  pasted = legs_of(passed.stages)
+  if pasted.size != legs.size { return false }
+  for at, flown in pasted {
+    is_same = flown.leg == legs[at].leg and flown.hop.via == legs[at].hop.via
+    if not is_same or flown.written_feet() != heights[at] { return false }
+  }
+
+  true
 }

@@ -1,5 +1,6 @@
 // These tests run the real main with --fit, on waypoints that are 60 NM to a degree apart.
 import server/scenarios { CommandResult, run_command }
+import ./helpers { read_charts }
 import ./main
 
 const waypoints_text = """
@@ -153,4 +154,21 @@ test "bands that share no level get only a stepped offer, which keeps its hump" 
       180.1 NM at another altitude
 
     """
+}
+
+test "an offer's check refuses a route that's refused, or has other legs or heights" {
+  charts = read_charts(waypoints_text, one_way_airways)
+  legs = legs_of(Plan.of(Route.parse("ALPHA/FL240 L9 CHARL DCT DELTA.LF"), charts).stages)
+  heights = [35_000, 27_000, 27_000]
+  expect pastes_back("ALPHA/FL350 L9 BRAVO/FL270 L9 CHARL DCT DELTA.LF", legs, heights, charts)
+  expect not pastes_back("ALPHA/FL350 L9 CHARL DCT DELTA.LF", legs, [35_000; 3], charts)
+
+  wrong = each(
+    "ALPHA/FL350 L9 BRAVO/FL270 L9 CHARL DCT DELTA.EG",
+    "ALPHA/FL350 L9 BRAVO/FL270 L9 DELTA.LF",
+    "ALPHA/FL350 L9 BRAVO/FL270 L9 CHARL",
+    "ALPHA/FL270 L9 CHARL DCT DELTA.LF",
+    "ALPHA/FL350 L9",
+  )
+  expect not pastes_back(wrong, legs, heights, charts)
 }
