@@ -38,3 +38,22 @@ expect_lines 1 err "runs against the one-way segment J1 P149999.X -> P150000.X"
 awk 'BEGIN { printf "P0/FL050"; for (i = 1; i <= 50000; i++) printf " J1 P%d", i }' > route
 expect_exit 1 < route
 expect_lines 50000 err "is below the band"
+
+expect_exit 1 --fit < route
+expect_lines 50000 err "is below the band"
+expect_lines 1 out "Steady: P0/FL110 J1 P1 J1 P2 "
+
+# A staircase of 150,000 levels up and as many down. Its top is flattened a step at a time, until
+# it's 100 NM long.
+awk -v n=$count 'BEGIN {
+  for (i = 1; i <= n; i++)
+    printf "J1 P%d.X P%d.X both FL000 FL%d\n", i - 1, i, 20 * (i <= n / 2 ? i : n + 1 - i)
+}' > airways
+expect_exit 1 --fit "P0/FL9000000 J1 P$count"
+expect_lines 1 out "Steady: P0/FL020 J1 P$count"
+expect_lines 1 out " J1 P148334/FL2966700 J1 P151666/FL2966680 J1 "
+expect_lines 2 out "9006.1 NM at another altitude"
+
+sed -n 's/^Stepped: //p' out > route
+expect_exit 0 < route
+expect_lines 1 out "Total: 300,000 legs, 9006.1 NM"
