@@ -3,7 +3,7 @@ import ./altitude { Altitude }
 import ./charts { Charts }
 import ./expand { Stage }
 import ./leg { Leg }
-import ./levels { Flown, legs_of }
+import ./levels { Flown, are_allowed, legs_of }
 import ./plan { Plan }
 import ./route { Route }
 import ./waypoints { Waypoints }
@@ -20,6 +20,24 @@ pub table Style | title: Str {
 }
 
 pub fn advise(stages: [Stage], charts: Charts) -> Advice {
+  // There's always an offer, unless a leg allows no level.
+  claim (result is :offers(_)) == every flown in legs_of(stages) { flown.has_level() }
+  claim if result is :offers(offers) { offers.size > 0 }
+  claim if result is :no_fit(named) {
+    every flown in legs_of(stages) { flown.has_level() or named.has(flown.leg) }
+      and every leg in named {
+        any flown in legs_of(stages) { flown.leg == leg and not flown.has_level() }
+      }
+  }
+
+  claim if result is :offers(offers) {
+    every each in offers {
+      Route.parse(each.route) returns pasted
+        and Plan.of(pasted, charts) returns passed
+        and are_flown_again(legs_of(stages), legs_of(passed.stages))
+    }
+  }
+
   legs = legs_of(stages)
   stepped = levels.stepped(legs, charts.waypoints)
     else return :no_fit(legs.filter(flown => flown.nearest_level() is none).map(flown => flown.leg))
@@ -31,7 +49,21 @@ pub fn advise(stages: [Stage], charts: Charts) -> Advice {
   :offers(offers)
 }
 
+// Whether they're the same legs along the same airways, each at a level that the original allows.
+spec fn are_flown_again(legs: [Flown], again: [Flown]) -> Bool {
+  again.size == legs.size and every at, flown in again {
+    flown.leg == legs[at].leg
+      and flown.hop.via == legs[at].hop.via
+      and legs[at].allows(flown.hop.cruise.altitude.feet)
+  }
+}
+
 fn offer(style: Style, legs: [Flown], heights: [Int], charts: Charts) -> Offer {
+  proved require are_allowed(heights, legs)
+  claim Route.parse(result.route) returns pasted
+    and Plan.of(pasted, charts) returns passed
+    and are_flown_again(legs, legs_of(passed.stages))
+
   route = write_route(legs, heights, charts.waypoints)
   if not pastes_back(route, legs, heights, charts) { panic("an offer flies the route's own legs") }
 

@@ -32,6 +32,14 @@ spec fn obeys_segment(leg: Leg, feet: Int) -> Bool {
     and segment.band.lowest.feet <= feet <= segment.band.highest.feet
 }
 
+spec fn keep_directions(stages: [Stage]) -> Bool {
+  every stage in stages {
+    every leg in stage.legs {
+      if leg.segment is some(segment) { segment.direction == :two_way or leg.from == segment.from }
+    }
+  }
+}
+
 spec fn is_safe(leg: Leg, hop: Hop, charts: Charts) -> Bool {
   :airway(name) = hop.via else return true
   feet = hop.cruise.altitude.feet
@@ -82,6 +90,17 @@ pub fn Plan.of(route: Route, charts: Charts) -> Plan {
     }
   }
 
+  // A route counts as out of band just if it can be expanded, and breaks no direction.
+  claim if fails refusal and refusal.out_of_band is some(stages) {
+    is_expansion(stages, route, charts) and keep_directions(stages)
+  }
+
+  claim every stages: List<Stage> {
+    if is_expansion(stages, route, charts) and keep_directions(stages) and fails refusal {
+      refusal.out_of_band == stages
+    }
+  }
+
   stages = expand_route(route, charts) catch e { fail Refusal { errors: [e] } }
   prove every stage in stages {
     every leg in stage.legs {
@@ -123,6 +142,9 @@ fn approve(take stages: List<Stage>) -> Plan {
   claim succeeds == every stage in old stages { is_permitted(stage) }
   claim if succeeds { result.stages == old stages }
   claim if fails refusal { describe_each(refusal.errors, faults(old stages)) }
+  claim if fails refusal {
+    refusal.out_of_band == if keep_directions(old stages) { old stages } else { none }
+  }
 
   var errors = List<Diagnostic>()
   for at, stage in stages {
