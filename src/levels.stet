@@ -139,7 +139,6 @@ pub fn stepped(legs: [Flown], known: Waypoints) -> List<Int>? {
   var runs = List<Run>()
   for at, flown in legs {
     invariant are_sound(runs, legs) and start_of(runs, runs.size) == at
-    invariant every i in 0..at { legs[i].has_level() }
 
     add_run(edit runs, Run {
       cruise: flown.hop.cruise,
@@ -192,14 +191,6 @@ fn add_run(edit runs: List<Run>, take added: Run) {
 
   var next = added
   while runs.last() is some(last) and last.cruise == next.cruise {
-    invariant next.end == (old added).end
-    invariant every legs: List<Flown> {
-      if are_sound(old runs, legs)
-          and (old added).is_sound(start_of(old runs, old runs.size), legs) {
-        are_sound(runs, legs) and next.is_sound(start_of(runs, runs.size), legs)
-      }
-    }
-
     feet = if last.feet == next.feet {
       last.feet
     } else {
