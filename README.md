@@ -50,6 +50,33 @@ the route stops, and you choose by adding a region:
         HOTEL.EH  53.0000  4.0000  60.0 NM
         HOTEL.EB  51.0000  4.0000  60.0 NM
 
+## Altitudes that fit
+
+With `--fit`, a route that's refused only for its bands also gets corrected routes to paste back.
+It's still refused, with the same errors and exit code. The offers go to standard output, after any
+`Refused` line. Every other route, including one that also breaks a direction, is answered as usual.
+
+    $ tmp/main --fit -w sample/waypoints.txt -a sample/airways.txt ALPHA/FL350 L9 ECHO 2> errors
+    Steady: ALPHA/FL270 L9 ECHO
+      254.2 NM at another altitude
+    Stepped: ALPHA/FL350 L9 BRAVO/FL270 L9 CHARL/FL350 L9 ECHO
+      63.9 NM at another altitude
+
+- A *stretch* is the legs from one written altitude up to the next. Its *levels* are that altitude
+  plus or minus any multiple of 2,000 feet. A leg allows the levels inside its band, and a direct
+  hop allows them all. If any leg allows none, there's no offer, and each such leg gets a line, in
+  the order flown: `No fit: leg BRAVO.EG to CHARL.EG`.
+- **Steady** flies each stretch at the level nearest to its written altitude that all its legs
+  allow. It's left out if some stretch has none.
+- **Stepped** gives each leg its own nearest level, and then flattens short humps and dips. A run of
+  legs at one level moves if it's under 100 NM, and the legs on either side are in its stretch, and
+  are both lower or both higher. It moves to the nearer of their levels, if all its legs allow that,
+  and this repeats until no run can move. The offer is left out if it's the same as the steady one.
+
+Under each offer is the distance of the legs that aren't at the height you wrote. An offer keeps your
+waypoints and airways, and adds one of each where the height changes partway along a hop. It has an
+altitude at the start and at each change, in its stretch's unit, and a region for each shared name.
+
 ## Files
 
 Both have a row on each line, with spaces or tabs between fields. `#` starts a comment.
@@ -88,10 +115,17 @@ Proved, for all files and routes:
 - **Warnings.** Each is about a direct hop, and a restriction that it would break on a segment
   between the same two waypoints. A hop is warned about if there are such segments and none of them
   would allow it, and never otherwise.
+- **Offers.** A refused route is picked out for `--fit` just if it can be expanded and breaks no
+  direction. An offer is then made, unless a leg allows no level, and then just those legs are named.
+  Each leg's height is a level that it allows, and a steady offer keeps one height for each stretch.
 - **Files.** If a file is accepted, every row is kept, with each column in its place and each
   segment under its own airway, and nothing is added.
 - **The command.** A table of legs is only made for a route that has just passed. Unless you only
   ask for help, the exit code is 0 only if there was a route and none was refused.
+
+Each offer is also checked as it's made: its text is read back against the same files, and has to
+pass, with the same legs and airways, at the heights that were chosen. It's proved that no offer
+skips this check. That the check never fails, which would crash the program, is only tested.
 
 The proofs take these as given, so they're only tested:
 - Splitting text into lines, fields and tokens, and a waypoint from its altitude, reading a name or
@@ -101,8 +135,11 @@ The proofs take these as given, so they're only tested:
   the errors for mistakes in the notation or in a file.
 - That each line of input is answered, against the files that the command line names, and that the
   errors and warnings which were found all get printed.
-- How things are written: the table and its total, the list of candidates, an error's pointer and
-  line number, and the text of a waypoint, an altitude or a segment.
+- That `--fit` offers the nearest levels, finds a steady offer whenever there is one, flattens the
+  right runs, prints its advice for the routes that were picked out, and changes no other output.
+- How things are written: offers and their distances, the table and its total, the list of
+  candidates, an error's pointer and line number, and the text of a waypoint, an altitude or a
+  segment.
 
 The proofs don't rule out a crash or an endless loop.
 
@@ -110,4 +147,5 @@ The tests have examples, damaged input, mixed line endings, every wrong order of
 airways and altitudes, every airways file of up to four rows on four waypoints, and a run with
 300,000 waypoints. A plain model also predicts the output and exit code for 15,000 routes in 5,000
 random worlds, which lie on the equator, across the date line, around a pole, meters apart or
-anywhere at all.
+anywhere at all. It predicts what `--fit` adds for 3,600 more, and each of their offers is pasted
+back.
