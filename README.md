@@ -116,8 +116,8 @@ Proved, for all files and routes:
   between the same two waypoints. A hop is warned about if there are such segments and none of them
   would allow it, and never otherwise.
 - **Offers.** A refused route is picked out for `--fit` just if it can be expanded and breaks no
-  direction. An offer is then made, unless a leg allows no level, and then just those legs are named.
-  Each leg's height is a level that it allows, and a steady offer keeps one height for each stretch.
+  direction. An offer is then made, unless some legs allow no level, and then just those are named.
+  In an offer, each leg's height is a level that it allows.
 - **Files.** If a file is accepted, every row is kept, with each column in its place and each
   segment under its own airway, and nothing is added.
 - **The command.** A table of legs is only made for a route that has just passed. Unless you only
@@ -135,8 +135,8 @@ The proofs take these as given, so they're only tested:
   the errors for mistakes in the notation or in a file.
 - That each line of input is answered, against the files that the command line names, and that the
   errors and warnings which were found all get printed.
-- That `--fit` offers the nearest levels, finds a steady offer whenever there is one, flattens the
-  right runs, prints its advice for the routes that were picked out, and changes no other output.
+- Which of the allowed levels each offer takes, and whether there's a steady one. That `--fit`
+  prints its advice for the routes that were picked out, and changes no other output.
 - How things are written: offers and their distances, the table and its total, the list of
   candidates, an error's pointer and line number, and the text of a waypoint, an altitude or a
   segment.
