@@ -73,9 +73,10 @@ It's still refused, with the same errors and exit code. The offers go to standar
   are both lower or both higher. It moves to the nearer of their levels, if all its legs allow that,
   and this repeats until no run can move. The offer is left out if it's the same as the steady one.
 
-Under each offer is the distance of the legs that aren't at the height you wrote. An offer keeps your
-waypoints and airways, and adds one of each where the height changes partway along a hop. It has an
-altitude at the start and at each change, in its stretch's unit, and a region for each shared name.
+Under each offer is the distance of the legs that aren't at the height you wrote. An offer keeps
+your waypoints and airways, and adds one of each where the height changes partway along a hop. It
+has an altitude at the start and at each change, in its stretch's unit, and a region for each shared
+name.
 
 ## Files
 
