@@ -1,7 +1,11 @@
 # Notes
 
 ## Open questions
-None.
+- What should `--return` do if the way out uses a one-way segment? The ticket shows the way back
+  for any route that passes, but that one would break rule 1. For now the whole route is refused.
+- Should `--fit --return` make an offer for a route whose way out breaks a band and also uses a
+  one-way segment? For now it does, as the ticket and rule 8 ask. The offer passes as a route, but
+  with `--return` again its way back is refused, since no altitude mends a direction.
 
 ## Rules that must always hold
 1. No route passes if a leg runs against a one-way segment, even a leg that I never spelled out.
@@ -18,6 +22,8 @@ None.
 8. With `--fit`, a route that's refused only for its bands always gets an offer, unless one of its
    legs allows no level.
 9. `--fit` never changes whether a route passes, its table, its errors or its warnings.
+10. With `--return`, the way back goes through the very waypoints of the way out, in the opposite
+    order, even where a name is shared, and each leg has the altitude that it had going out.
 
 ## Other rules
 - An altitude changes at its waypoint, so each leg has one altitude, and no climb is checked.
@@ -45,3 +51,7 @@ None.
 - An offer compares heights and not units, so going from `FL240` to `24000FT` isn't a change.
 - Pasted back, an offer's direct hops are warned about at their new heights. The warnings play no
   part in choosing those.
+- The way back is only checked once the way out has passed. An error or a warning about it points
+  to the airway, `DCT` or altitude that was written for the way out, and says that it's the way back.
+- A warning for the way back is a repeat, and is left out, if any hop of the way out was warned about
+  the same segment's direction, or about its band at the same height.
