@@ -6,6 +6,11 @@ import ./route { Hop }
 
 pub data Stage { hop: Hop, legs: List<Leg> }
 
+// The hop stays as it was written, since it has the altitude and the tokens to blame.
+pub fn Stage.reversed(self) -> Stage {
+  Stage { hop: @hop, legs: @legs.reversed().map(leg => leg.reversed()) }
+}
+
 // Whether the stage is one direct leg between the two waypoints, or the way between them along the
 // airway that it names.
 pub spec fn Stage.flies(self, from: Ident, to: Ident, charts: Charts) -> Bool {

@@ -4,6 +4,8 @@ import ./segment { Segment }
 // A flight from one waypoint to the next. A direct hop has no segment.
 pub data Leg { from: Ident, to: Ident, segment: Segment? }
 
+pub fn Leg.reversed(self) -> Leg { Leg { ..self, from: @to, to: @from } }
+
 pub fn Leg.is_wrong_way(self) -> Bool { @segment is some(segment) and segment.bars_entry(@from) }
 
 // Whether the legs go from one waypoint to the other, each starting where the last one ended.

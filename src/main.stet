@@ -7,7 +7,8 @@ import ./charts { Charts }
 import ./diagnostic { Diagnostic }
 import ./expand { Stage }
 import ./fit
-import ./plan { Plan, Refusal }
+import ./flight { Flight }
+import ./plan { Refusal }
 import ./report
 import ./route { Route }
 import ./rows { BadRow }
@@ -22,11 +23,15 @@ data Options {
   waypoints: cli.File,  // rows of NAME.REGION LATITUDE LONGITUDE
   airways: cli.File,    // rows of AIRWAY FROM TO oneway|both LOWEST HIGHEST
   fit: Bool,            // if a route breaks only bands, offer it at altitudes that fit
+  round_trip: Bool,     // check and show the way back too, along the same legs
   route: List<Text>,    // with none, each line of standard input is a route
 }
 
 Options is cli.Cli {
-  waypoints as "-w --waypoints", airways as "-a --airways", route as "ROUTE"
+  waypoints as "-w --waypoints",
+  airways as "-a --airways",
+  round_trip as "--return",
+  route as "ROUTE"
 }
 
 type BadInput { message: Text }
@@ -36,7 +41,7 @@ type Verdict = passed | refused(out_of_band: List<Stage>?)
 
 // The only legs that are ever laid out are those of the route that has just passed.
 claim before report.leg_table(shown, _) {
-  last Plan.of returned passed and identical(shown, passed)
+  last Flight.of returned passed and identical(shown, passed)
 }
 
 fn main() -> u8 {
@@ -64,8 +69,9 @@ fn run(options: Options) -> Bool {
     airways: load(options.airways, text => Airways.parse(text, known)),
   }
 
-  if options.route.is_empty() { return interpret_input(loaded, options.fit) }
-  :refused(out_of_band) = interpret(options.route.join(" "), 1, loaded) else return true
+  if options.route.is_empty() { return interpret_input(loaded, options) }
+  :refused(out_of_band) =
+    interpret(options.route.join(" "), 1, loaded, options.round_trip) else return true
   if options.fit and out_of_band is some(stages) { print_advice(stages, loaded) }
   false
 }
@@ -79,7 +85,7 @@ fn load<T: Owned>(file: cli.File, parse: fn(Str) -> T fails BadRow) -> T {
 }
 
 // Answers each line of standard input as it arrives, and returns whether every route passed.
-fn interpret_input(loaded: Charts, wants_fit: Bool) -> Bool {
+fn interpret_input(loaded: Charts, options: Options) -> Bool {
   claim if succeeds {
     interpret called and result == not (interpret returned :refused(_))
   }
@@ -101,9 +107,9 @@ fn interpret_input(loaded: Charts, wants_fit: Bool) -> Bool {
       if has_route and not is_typed { Console.print("") }
       if not is_typed { Console.print("Line {line}: {shown_route(text)}") }
       has_route = true
-      if interpret(text, line, loaded) is :refused(out_of_band) {
+      if interpret(text, line, loaded, options.round_trip) is :refused(out_of_band) {
         Console.print("Refused")
-        if wants_fit and out_of_band is some(stages) { print_advice(stages, loaded) }
+        if options.fit and out_of_band is some(stages) { print_advice(stages, loaded) }
         all_passed = false
       }
     }
@@ -119,14 +125,14 @@ fn interpret_input(loaded: Charts, wants_fit: Bool) -> Bool {
 fn shown_route(text: Str) -> Text { printf.replace_control_chars(text.words().list().join(" ")) }
 
 // Prints the route's legs or its errors.
-fn interpret(text: Str, line: Int, loaded: Charts) -> Verdict {
-  claim Route.parse called and (Plan.of called) == (Route.parse returned _)
-  claim (result is :passed) == (Plan.of returned _)
-  claim before Plan.of(planned, _) { Route.parse(text) returns parsed and parsed == planned }
+fn interpret(text: Str, line: Int, loaded: Charts, wants_return: Bool) -> Verdict {
+  claim Route.parse called and (Flight.of called) == (Route.parse returned _)
+  claim (result is :passed) == (Flight.of returned _)
+  claim before Flight.of(planned, _, _) { Route.parse(text) returns parsed and parsed == planned }
   claim (result is :passed) == (report.leg_table called)
   claim result is :passed or Console.print never called
 
-  passed = Plan.of(Route.parse(text), loaded) catch e {
+  passed = Flight.of(Route.parse(text), loaded, wants_return) catch e {
     Refusal { errors, out_of_band } = match take e {
       Diagnostic(error) => Refusal { errors: [route.first_mistake(text, error, loaded)] }
       Refusal(refusal) => refusal
@@ -136,7 +142,10 @@ fn interpret(text: Str, line: Int, loaded: Charts) -> Verdict {
     return :refused(out_of_band)
   }
 
-  for warning in passed.warnings(loaded) { io.print_error(warning.render("warning", text, line)) }
+  for warning in passed.out.warnings(loaded) {
+    io.print_error(warning.render("warning", text, line))
+  }
+
   Console.print(report.leg_table(passed, loaded.waypoints))
   :passed
 }

@@ -113,6 +113,9 @@ pub fn Plan.of(route: Route, charts: Charts) -> Plan {
   approve(stages)
 }
 
+// The same legs from the other end, which have to pass in their own right.
+pub fn Plan.reversed(self) -> Plan { approve(@stages.reversed().map(stage => stage.reversed())) }
+
 fn expand_route(route: Route, charts: Charts) -> List<Stage> {
   claim if succeeds { is_expansion(result, route, charts) and is_unbroken(result) }
   claim every stages: List<Stage> {

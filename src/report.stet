@@ -1,20 +1,39 @@
 // The table of legs for a route that has passed, and the advice for one that needs other altitudes.
 import unicode
 import ./fit { Advice }
+import ./flight { Flight }
 import ./geo { nautical_miles_text }
+import ./leg { Leg }
 import ./plan { Plan }
 import ./waypoints { Waypoints }
 
-pub fn leg_table(passed: Plan, known: Waypoints) -> Text {
-  var lines: List<List<Text>> = [["LEG", "FROM", "TO", "VIA", "NM", "ALTITUDE"]]
-  var count = 0, total_meters = 0.0
-  for stage in passed.stages {
+pub fn leg_table(passed: Flight, known: Waypoints) -> Text {
+  var table = LegTable {}
+  table.add(passed.out, leg => known.meters_between(leg.from, leg.to))
+
+  // Each leg is measured as it was going out, since from its other end it could round differently.
+  if passed.back is some(back) {
+    table.add(back, leg => known.meters_between(leg.to, leg.from))
+  }
+
+  unicode.format_table(table.lines, [:right, :left, :left, :left, :right, :left])
+    + "Total: {table.count.with_noun("leg", "legs")}, {nautical_miles_text(table.meters)} NM"
+}
+
+data LegTable {
+  lines: List<List<Text>> = [["LEG", "FROM", "TO", "VIA", "NM", "ALTITUDE"]],
+  count: Int = 0,
+  meters: F64 = 0.0,
+}
+
+fn LegTable.add(edit self, way: Plan, measure: fn(Leg) -> F64) {
+  for stage in way.stages {
     for leg in stage.legs {
-      meters = known.meters_between(leg.from, leg.to)
-      count += 1
-      total_meters += meters
-      lines.push([
-        "{count}",
+      meters = measure(leg)
+      @count += 1
+      @meters += meters
+      @lines.push([
+        "{@count}",
         "{leg.from}",
         "{leg.to}",
         "{stage.hop.via}",
@@ -23,9 +42,6 @@ pub fn leg_table(passed: Plan, known: Waypoints) -> Text {
       ])
     }
   }
-
-  unicode.format_table(lines, [:right, :left, :left, :left, :right, :left])
-    + "Total: {count.with_noun("leg", "legs")}, {nautical_miles_text(total_meters)} NM"
 }
 
 pub fn advice_lines(advice: Advice) -> List<Text> {

@@ -1,0 +1,167 @@
+// These tests run the real main with --return, on waypoints that are 60 NM to a degree apart.
+import server/scenarios { CommandResult, run_command, write_file }
+import ./main
+
+const waypoints_text = """
+  ALPHA.EG 0 0
+  BRAVO.EG 0 1
+  CHARL.EG 0 2
+  DELTA.LF 0 3
+  ECHO.LF 0 4
+  FOXTR.LF 0 6
+  DELTA.EG 1 2
+  HOTEL.EH 1 0
+  HOTEL.EB 1 4
+  """
+
+const two_way_airways = """
+  L9 ALPHA.EG BRAVO.EG both 3000FT FL460
+  L9 BRAVO.EG CHARL.EG both FL080 FL285
+  L9 CHARL.EG DELTA.LF both 3000FT FL460
+  L9 DELTA.LF ECHO.LF both 3000FT FL460
+  UN5 FOXTR.LF ECHO.LF both FL250 FL460
+  """
+
+const one_way_airways = two_way_airways.replace("CHARL.EG both", "CHARL.EG oneway")
+
+fn with_files(airways_text: Str, scene: fn()) {
+  scenarios.run(
+    main.main,
+    autostart: false,
+    files: [("w", waypoints_text), ("a", airways_text)],
+    scene,
+  )
+}
+
+fn expect_table(route: Str, table: Str) {
+  with_files(two_way_airways, () => {
+    expect run_command("--return -w w -a a {route}") == CommandResult { stdout: "{table}\n" }
+  })
+}
+
+test "the table goes on with the way back, and has one total" with scenarios {
+  table = """
+    LEG  FROM      TO        VIA    NM  ALTITUDE
+      1  ALPHA.EG  BRAVO.EG  L9   60.0  FL240
+      2  BRAVO.EG  CHARL.EG  DCT  60.0  9000FT
+      3  CHARL.EG  BRAVO.EG  DCT  60.0  9000FT
+      4  BRAVO.EG  ALPHA.EG  L9   60.0  FL240
+    Total: 4 legs, 240.2 NM
+    """
+  expect_table("ALPHA/FL240 L9 BRAVO/9000FT DCT CHARL", table)
+}
+
+test "legs that were never spelled out are flown back, each at its own altitude" with scenarios {
+  table = """
+    LEG  FROM      TO        VIA     NM  ALTITUDE
+      1  ALPHA.EG  BRAVO.EG  L9    60.0  FL240
+      2  BRAVO.EG  CHARL.EG  L9    60.0  FL240
+      3  CHARL.EG  DELTA.LF  L9    60.0  FL350
+      4  DELTA.LF  ECHO.LF   L9    60.0  FL350
+      5  ECHO.LF   FOXTR.LF  UN5  120.1  FL350
+      6  FOXTR.LF  ECHO.LF   UN5  120.1  FL350
+      7  ECHO.LF   DELTA.LF  L9    60.0  FL350
+      8  DELTA.LF  CHARL.EG  L9    60.0  FL350
+      9  CHARL.EG  BRAVO.EG  L9    60.0  FL240
+     10  BRAVO.EG  ALPHA.EG  L9    60.0  FL240
+    Total: 10 legs, 720.5 NM
+    """
+  expect_table("alpha/fl240 l9 charl/fl350 l9 echo un5 foxtr", table)
+}
+
+test "the way back keeps to the same namesake, though another is nearer" with scenarios {
+  table = """
+    LEG  FROM      TO        VIA     NM  ALTITUDE
+      1  ALPHA.EG  HOTEL.EH  DCT   60.0  FL100
+      2  HOTEL.EH  ECHO.LF   DCT  247.5  FL120
+      3  ECHO.LF   HOTEL.EH  DCT  247.5  FL120
+      4  HOTEL.EH  ALPHA.EG  DCT   60.0  FL100
+    Total: 4 legs, 615.2 NM
+    """
+  expect_table("ALPHA/FL100 DCT HOTEL/FL120 DCT ECHO", table)
+}
+
+test "a route that ends where it began is flown back like any other" with scenarios {
+  table = """
+    LEG  FROM      TO        VIA    NM  ALTITUDE
+      1  ALPHA.EG  BRAVO.EG  L9   60.0  5000FT
+      2  BRAVO.EG  HOTEL.EH  DCT  84.9  5000FT
+      3  HOTEL.EH  ALPHA.EG  DCT  60.0  5000FT
+      4  ALPHA.EG  HOTEL.EH  DCT  60.0  5000FT
+      5  HOTEL.EH  BRAVO.EG  DCT  84.9  5000FT
+      6  BRAVO.EG  ALPHA.EG  L9   60.0  5000FT
+    Total: 6 legs, 410.0 NM
+    """
+  expect_table("ALPHA/5000FT L9 BRAVO DCT HOTEL DCT ALPHA", table)
+}
+
+test "each line of input is flown back, under its heading as written" with scenarios {
+  input = "ECHO/FL300 L9 DELTA\nBRAVO/FL050 L9 CHARL\nDELTA/7000FT L9 CHARL DCT DELTA.EG\n"
+  stdout = """
+    Line 1: ECHO/FL300 L9 DELTA
+    LEG  FROM      TO        VIA    NM  ALTITUDE
+      1  ECHO.LF   DELTA.LF  L9   60.0  FL300
+      2  DELTA.LF  ECHO.LF   L9   60.0  FL300
+    Total: 2 legs, 120.1 NM
+
+    Line 2: BRAVO/FL050 L9 CHARL
+    Refused
+
+    Line 3: DELTA/7000FT L9 CHARL DCT DELTA.EG
+    LEG  FROM      TO        VIA    NM  ALTITUDE
+      1  DELTA.LF  CHARL.EG  L9   60.0  7000FT
+      2  CHARL.EG  DELTA.EG  DCT  60.0  7000FT
+      3  DELTA.EG  CHARL.EG  DCT  60.0  7000FT
+      4  CHARL.EG  DELTA.LF  L9   60.0  7000FT
+    Total: 4 legs, 240.2 NM
+
+    """
+  with_files(two_way_airways, () => {
+    stderr = run_command("-w w -a a", input: input).stderr
+    expect stderr.contains("below")
+    expect run_command("-w w -a a --return", input: input)
+      == CommandResult { exit_code: 1, stdout, stderr }
+  })
+}
+
+test "offers and their distances are for the way out alone" with scenarios {
+  stdout = """
+    Steady: ALPHA/FL270 L9 ECHO
+      240.2 NM at another altitude
+    Stepped: ALPHA/FL350 L9 BRAVO/FL270 L9 CHARL/FL350 L9 ECHO
+      60.0 NM at another altitude
+
+    """
+  with_files(each(two_way_airways, one_way_airways), () => {
+    stderr = run_command("-w w -a a ALPHA/FL350 L9 ECHO").stderr
+    expect stderr.count("above") == 1
+    expect run_command("--return --fit -w w -a a ALPHA/FL350 L9 ECHO")
+      == CommandResult { exit_code: 1, stdout, stderr }
+  })
+}
+
+test "a way back against a one-way segment refuses the route, with no offer" with scenarios {
+  stderr = """
+    1:13: error: leg CHARL.EG to BRAVO.EG runs against the one-way segment L9 BRAVO.EG -> CHARL.EG
+      ALPHA/FL240 L9 ECHO
+                  ^^
+      the segment is on line 2 of the airways file
+      the leg is on the way back
+
+    """
+  options = each("--return", "--return --fit")
+  with_files(one_way_airways, () => {
+    expect run_command("-w w -a a ALPHA/FL240 L9 ECHO").exit_code == 0
+    expect run_command("{options} -w w -a a ALPHA/FL240 L9 ECHO")
+      == CommandResult { exit_code: 1, stderr }
+  })
+}
+
+test "a leg keeps its distance, though it would round differently from its other end"
+    with scenarios {
+  with_files("", () => {
+    write_file("w", "A.X 50 0\nB.X 51 0.9449435098181963")
+    expect run_command("-w w -a a B/FL100 DCT A").stdout.count("70.1  FL100") == 1
+    expect run_command("--return -w w -a a A/FL100 DCT B").stdout.count("70.0  FL100") == 2
+  })
+}
