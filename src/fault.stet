@@ -62,20 +62,16 @@ pub spec fn retraces(leg: Leg, segment: Segment, charts: Charts) -> Bool {
   charts.airways.lists(segment) and segment.joins(leg.from, leg.to)
 }
 
-// Whether the warning is the error that a direct leg would get on a segment that it retraces.
-pub spec fn is_fair_warning(warning: Diagnostic, hop: Hop, leg: Leg, charts: Charts) -> Bool {
-  any segment: Segment {
-    retraces(leg, segment, charts) and warns_of(warning, hop, Leg { ..leg, segment })
-  }
+// Whether a direct leg would have this fault on a segment that it retraces.
+pub spec fn would_have(fault: Fault, hop: Hop, leg: Leg, charts: Charts) -> Bool {
+  retraces(leg, fault.segment, charts)
+    and faults_of_leg(hop, Leg { ..leg, segment: fault.segment }).has(fault)
 }
 
-pub spec fn warns_of(warning: Diagnostic, hop: Hop, leg: Leg) -> Bool {
-  opaque
-  any fault in faults_of_leg(hop, leg) {
-    any error: Diagnostic {
-      describes(error, fault)
-        and warning.span == error.span
-        and warning.message == "direct {error.message}"
-    }
+pub spec fn warns_of(warning: Diagnostic, fault: Fault) -> Bool {
+  any error: Diagnostic {
+    describes(error, fault)
+      and warning.span == error.span
+      and warning.message == "direct {error.message}"
   }
 }

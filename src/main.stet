@@ -142,9 +142,7 @@ fn interpret(text: Str, line: Int, loaded: Charts, wants_return: Bool) -> Verdic
     return :refused(out_of_band)
   }
 
-  for warning in passed.out.warnings(loaded) {
-    io.print_error(warning.render("warning", text, line))
-  }
+  for warning in passed.warnings(loaded) { io.print_error(warning.render("warning", text, line)) }
 
   Console.print(report.leg_table(passed, loaded.waypoints))
   :passed

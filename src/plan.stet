@@ -4,8 +4,8 @@ import ./charts { Charts }
 import ./diagnostic { Diagnostic }
 import ./expand { Stage, expand, fly_through }
 import ./fault {
-  Fault, describe_each, describes, faults, faults_of_leg, faults_of_legs, is_fair_warning, retraces,
-  warns_of,
+  Fault, describe_each, describes, faults, faults_of_leg, faults_of_legs, retraces, warns_of,
+  would_have,
 }
 import ./fix { are_meant }
 import ./leg { Leg }
@@ -179,43 +179,51 @@ fn leg_violations(hop: Hop, leg: Leg) -> List<Diagnostic> {
   claim result.is_empty() == obeys_segment(leg, hop.cruise.altitude.feet)
   claim describe_each(result, faults_of_leg(hop, leg))
 
+  leg_faults(hop, leg).map(explain)
+}
+
+fn leg_faults(hop: Hop, leg: Leg) -> List<Fault> {
+  claim result == faults_of_leg(hop, leg)
+
   segment = leg.segment else return []
   segment.breaches(leg.from, hop.cruise.altitude.feet)
-    .map(breach => explain(breach, hop, leg, segment))
+    .map(breach => Fault { hop, leg, segment, breach })
 }
 
 // A direct hop isn't bound by any airway. But if it retraces segments, and none of them would allow
 // it, the dispatcher should know.
-pub fn Plan.warnings(self, charts: Charts) -> List<Diagnostic> {
-  claim every warning in result {
-    any stage in @stages { earns(stage, warning, charts) }
-  }
+pub fn Plan.direct_faults(self, charts: Charts) -> List<Fault> {
+  claim every fault: Fault { result.has(fault) == @earns(fault, charts) }
 
   // A direct hop that its segments would all refuse never passes in silence.
   claim every stage in @stages {
     if needs_warning(stage, charts) {
-      any warning in result { earns(stage, warning, charts) }
+      any fault in result { earns(stage, fault, charts) }
     }
   }
 
-  var warnings = List<Diagnostic>()
+  var all_found = List<Fault>()
   for stage in @stages {
     if stage.hop.via == :direct {
       found = retracings(stage.hop, stage.legs[0], charts)
       prove if needs_warning(stage, charts) { found.size > 0 and earns(stage, found[0], charts) }
-      warnings.append(found)
+      all_found.append(found)
     }
   }
 
-  warnings
+  all_found
+}
+
+pub spec fn Plan.earns(self, fault: Fault, charts: Charts) -> Bool {
+  any stage in @stages { earns(stage, fault, charts) }
 }
 
 spec fn needs_warning(stage: Stage, charts: Charts) -> Bool {
   stage.hop.via == :direct and stage.legs.first() is some(leg) and is_barred(stage.hop, leg, charts)
 }
 
-spec fn earns(stage: Stage, warning: Diagnostic, charts: Charts) -> Bool {
-  needs_warning(stage, charts) and is_fair_warning(warning, stage.hop, stage.legs[0], charts)
+spec fn earns(stage: Stage, fault: Fault, charts: Charts) -> Bool {
+  needs_warning(stage, charts) and would_have(fault, stage.hop, stage.legs[0], charts)
 }
 
 // Whether the leg retraces some segment, and none of those would allow it.
@@ -227,44 +235,47 @@ spec fn is_barred(hop: Hop, leg: Leg, charts: Charts) -> Bool {
   }
 }
 
-fn retracings(hop: Hop, leg: Leg, charts: Charts) -> List<Diagnostic> {
-  claim every warning in result { is_fair_warning(warning, hop, leg, charts) }
+fn retracings(hop: Hop, leg: Leg, charts: Charts) -> List<Fault> {
+  claim every fault: Fault {
+    result.has(fault) == (is_barred(hop, leg, charts) and would_have(fault, hop, leg, charts))
+  }
+
   claim (result.size > 0) == is_barred(hop, leg, charts)
 
-  var warnings = List<Diagnostic>()
+  var found = List<Fault>()
   retraced = charts.airways.segments_joining(leg.from, leg.to)
   for at, segment in retraced {
     // Each segment so far has objected. Without this, the proof takes a long search.
-    invariant (warnings.size > 0) == (at > 0) and every earlier in retraced[..at] {
+    invariant (found.size > 0) == (at > 0) and every earlier in retraced[..at] {
       not obeys_segment(Leg { ..leg, segment: earlier }, hop.cruise.altitude.feet)
     }
 
-    objections = direct_violations(hop, leg, segment)
+    objections = leg_faults(hop, Leg { ..leg, segment })
     if objections.is_empty() { return [] }
-    warnings.append(objections)
+    found.append(objections)
   }
 
   // The first segment shows that the leg retraces one.
   prove retraced.size == 0 or retraces(leg, retraced[0], charts)
-  warnings
+  found
 }
 
-fn direct_violations(hop: Hop, leg: Leg, segment: Segment) -> List<Diagnostic> {
-  claim result.is_empty() == obeys_segment(Leg { ..leg, segment }, hop.cruise.altitude.feet)
-  claim every warning in result { warns_of(warning, hop, Leg { ..leg, segment }) }
+pub fn warning_for(fault: Fault) -> Diagnostic {
+  claim warns_of(result, fault)
 
-  errors = leg_violations(hop, Leg { ..leg, segment })
-  errors.map(error => Diagnostic { ..error, message: "direct {error.message}" })
+  error = explain(fault)
+  Diagnostic { ..error, message: "direct {error.message}" }
 }
 
 // A direction is blamed on the airway, and a band on the altitude in force, however far back that
 // was written.
-fn explain(breach: Breach, hop: Hop, leg: Leg, segment: Segment) -> Diagnostic {
-  claim describes(result, Fault { hop, leg, segment, breach })
+fn explain(fault: Fault) -> Diagnostic {
+  claim describes(result, fault)
 
+  Fault { hop, leg, segment, breach } = fault
   altitude = hop.cruise.altitude
   band = "the band of segment {segment} ({segment.band})"
-  (span, fault) = match breach {
+  (span, wording) = match breach {
     :wrong_way => (hop.via_span, "runs against the one-way segment {segment}")
     :too_low => (hop.cruise.span, "at {altitude} is below {band}")
     :too_high => (hop.cruise.span, "at {altitude} is above {band}")
@@ -272,7 +283,7 @@ fn explain(breach: Breach, hop: Hop, leg: Leg, segment: Segment) -> Diagnostic {
 
   Diagnostic {
     span,
-    message: "leg {leg.from} to {leg.to} {fault}",
+    message: "leg {leg.from} to {leg.to} {wording}",
     notes: ["the segment is on line {segment.line} of the airways file"],
   }
 }

@@ -54,7 +54,9 @@ test "a direct hop has no restrictions" { expect errors_in("C/FL010 DCT B").is_e
 
 fn warnings_in(line: Str) -> List<Text> {
   known = read_charts(waypoints_text, airways_text)
-  Plan.of(Route.parse(line), known).warnings(known).map(warning => blame(line, warning))
+  Plan.of(Route.parse(line), known)
+    .direct_faults(known)
+    .map(fault => blame(line, warning_for(fault)))
 }
 
 test "a direct hop gets a warning if no segment that it retraces would allow it" {
