@@ -165,3 +165,46 @@ test "a leg keeps its distance, though it would round differently from its other
     expect run_command("--return -w w -a a A/FL100 DCT B").stdout.count("70.0  FL100") == 2
   })
 }
+
+test "a warning about a band isn't repeated for the way back" with scenarios {
+  stdout = """
+    LEG  FROM      TO        VIA    NM  ALTITUDE
+      1  BRAVO.EG  CHARL.EG  DCT  60.0  FL350
+      2  CHARL.EG  BRAVO.EG  DCT  60.0  FL350
+    Total: 2 legs, 120.1 NM
+
+    """
+  with_files(two_way_airways, () => {
+    stderr = run_command("-w w -a a BRAVO/FL350 DCT CHARL").stderr
+    expect stderr.count("warning") == 1
+    expect run_command("--return -w w -a a BRAVO/FL350 DCT CHARL")
+      == CommandResult { stdout, stderr }
+  })
+}
+
+test "a direct hop that comes back against a one-way segment is warned of that" with scenarios {
+  route = "BRAVO/{each("FL240", "FL350")} DCT CHARL"
+  segment = "L9 BRAVO.EG -> CHARL.EG"
+  added = """
+    1:13: warning: direct leg CHARL.EG to BRAVO.EG runs against the one-way segment {segment}
+      {route}
+                  ^^^
+      the segment is on line 2 of the airways file
+      the leg is on the way back
+
+    """
+  with_files(one_way_airways, () => {
+    ran = run_command("--return -w w -a a {route}")
+    expect ran.exit_code == 0
+    expect ran.stderr == run_command("-w w -a a {route}").stderr + added
+  })
+}
+
+test "a warning that another hop got on the way out isn't repeated either" with scenarios {
+  route = "BRAVO/FL240 DCT CHARL/FL250 DCT BRAVO"
+  with_files(one_way_airways, () => {
+    stderr = run_command("-w w -a a {route}").stderr
+    expect stderr.count("warning: direct leg CHARL.EG to BRAVO.EG runs against") == 1
+    expect run_command("--return -w w -a a {route}").stderr == stderr
+  })
+}
