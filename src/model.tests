@@ -275,6 +275,10 @@ fn World.warnings(self, leg: Flown) -> List<Remark> {
 
 fn model(world: World, trip: Trip) -> Outcome {
   legs = fly(world, trip) catch e { return Outcome { remarks: [e] } }
+  judge(world, legs)
+}
+
+fn judge(world: World, legs: [Flown]) -> Outcome {
   errors = legs.flat_map(leg => leg.edge.map(index => world.objections(index, leg)) else [])
   if not errors.is_empty() { return Outcome { remarks: errors } }
 
@@ -355,22 +359,27 @@ fn World.write_files(self) {
 }
 
 // Runs the command on a world and its routes, and returns all that it printed.
-fn compare(seed: Int) -> Text {
+fn compare(
+  seed: Int,
+  options: Str,
+  draw: fn(edit Rng, World) -> Trip,
+  predict: fn(World, Trip) -> Outcome,
+) -> Text {
   var rng = random.new(u64(seed))
   world = random_world(edit rng, Layout.all[seed % Layout.all.size])
   world.write_files()
 
   var input = "", stdout = List<Text>(), stderr = List<Text>(), exit_code = 0
   for line in 1..=routes_per_world {
-    trip = random_trip(edit rng, world)
-    expected = model(world, trip)
+    trip = draw(edit rng, world)
+    expected = predict(world, trip)
     input += "{trip.line}\n"
     stdout.extend(expected.stdout(trip, line))
     stderr.extend(expected.stderr(trip, line))
     if expected.table.is_empty() { exit_code = 1 }
   }
 
-  ran = run_command("-w w -a a", input: input)
+  ran = run_command("-w w -a a {options}", input: input)
   expect (seed, unpadded(ran.stdout)) == (seed, stdout)
   expect (seed, unpadded(ran.stderr)) == (seed, stderr)
   expect (seed, ran.exit_code) == (seed, exit_code)
@@ -381,9 +390,84 @@ test "the command agrees with the model, on plenty of each outcome" with scenari
   set_time_limit(120s)
   scenarios.run(main.main, autostart: false, () => {
     var printed = List<Text>()
-    for seed in 0..5000 { printed.push(compare(seed)) }
+    for seed in 0..5000 { printed.push(compare(seed, "", random_trip, model)) }
     rare = kinds_of_outcome.filter(kind => printed.count(text => text.contains(kind)) < 300)
     expect rare == []
+  })
+}
+
+// A warning's words without the leg's ends, and with its height in feet.
+fn Remark.gist(self) -> Text {
+  var words = @message.words().map(word => "{word}")
+  if words[5] == "at" and words[6].strip_prefix("FL")?.to_int() is some(level) {
+    words[6] = "{level * 100}FT"
+  }
+
+  words[5..].join(" ")
+}
+
+// The answer with --return. `seen` counts the kinds of case that come up.
+fn model_return(world: World, trip: Trip, edit seen: Map<Text, Int>) -> Outcome {
+  out = model(world, trip)
+  if out.table.is_empty() {
+    seen.increment("refused going out")
+    return out
+  }
+
+  legs = fly(world, trip)
+  back = legs.reversed().map(leg => Flown { ..leg, from: leg.to, to: leg.from })
+  whole = judge(world, legs + back)
+  is_refused = whole.table.is_empty()
+  seen.increment(if is_refused { "refused coming back" } else { "passed" })
+
+  given: List<Remark> = if is_refused { [] } else { out.remarks }
+  var remarks = given
+  for remark in whole.remarks[given.size..] {
+    if given.any(earlier => earlier.gist() == remark.gist()) {
+      seen.increment("repeated warning")
+      continue
+    }
+
+    if not is_refused { seen.increment("new warning") }
+    remarks.push(Remark { ..remark, notes: remark.notes + ["the leg is on the way back"] })
+  }
+
+  Outcome { table: whole.table, remarks }
+}
+
+// Most random routes are refused, and so have no way back. This draws again for one that passes.
+fn likely_trip(edit rng: Rng, world: World) -> Trip {
+  // A shuttle always ends against its edge. With the edges turned, only its way back need do so.
+  edges = world.edges.map(edge => Edge { ..edge, from: edge.to, to: edge.from })
+  for _ in 0..10 {
+    trip = random_trip(edit rng, World { ..world, edges })
+    if not model(world, trip).table.is_empty() { return trip }
+  }
+
+  random_trip(edit rng, world)
+}
+
+test "--return agrees with the model, on plenty of each outcome" with scenarios {
+  set_time_limit(120s)
+  scenarios.run(main.main, autostart: false, () => {
+    var seen = Map<Text, Int>()
+    for seed in 0..1500 {
+      _ = compare(
+        seed,
+        "--return",
+        likely_trip,
+        (world, trip) => model_return(world, trip, edit seen),
+      )
+    }
+
+    kinds = [
+      "refused going out",
+      "refused coming back",
+      "passed",
+      "repeated warning",
+      "new warning",
+    ]
+    expect kinds.filter(kind => (seen.get(kind) else 0) < 50) == []
   })
 }
 
