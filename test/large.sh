@@ -34,6 +34,20 @@ expect_lines 1 err "error:"
 expect_lines 1 err "runs against the one-way segment J1 P149999.X -> P150000.X"
 [ ! -s out ]
 
+expect_exit 1 --return "P0/FL200 J1 P$count"
+expect_lines 1 err "error:"
+expect_lines 1 err "runs against the one-way segment J1 P149999.X -> P150000.X"
+[ ! -s out ]
+
+# Each of these hops is warned about its band, and only one has more to say on the way back.
+awk 'BEGIN {
+  printf "P125000/FL050"
+  for (i = 125001; i <= 175000; i++) printf " DCT P%d", i
+}' > route
+expect_exit 0 --return < route
+expect_lines 50000 err "is below the band"
+expect_lines 1 err "runs against"
+
 # A route of 100,000 tokens, with an error in every hop.
 awk 'BEGIN { printf "P0/FL050"; for (i = 1; i <= 50000; i++) printf " J1 P%d", i }' > route
 expect_exit 1 < route
@@ -57,3 +71,6 @@ expect_lines 2 out "9006.1 NM at another altitude"
 sed -n 's/^Stepped: //p' out > route
 expect_exit 0 < route
 expect_lines 1 out "Total: 300,000 legs, 9006.1 NM"
+
+expect_exit 0 --return < route
+expect_lines 1 out "Total: 600,000 legs, 18012.2 NM"
