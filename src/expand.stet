@@ -6,9 +6,30 @@ import ./route { Hop }
 
 pub data Stage { hop: Hop, legs: List<Leg> }
 
+pub fn way_back(out: [Stage]) -> List<Stage> {
+  claim is_way_back(result, out)
+
+  out.reversed().map(stage => stage.reversed())
+}
+
 // The hop stays as it was written, since it has the altitude and the tokens to blame.
-pub fn Stage.reversed(self) -> Stage {
+fn Stage.reversed(self) -> Stage {
+  claim result.mirrors(self)
+
   Stage { hop: @hop, legs: @legs.reversed().map(leg => leg.reversed()) }
+}
+
+// Whether it has the other's airway, altitude and legs, in the opposite order and with their ends
+// swapped.
+pub spec fn Stage.mirrors(self, other: Stage) -> Bool {
+  @hop == other.hop and @legs.size == other.legs.size and every at, leg in @legs {
+    twin = other.legs[other.legs.size - 1 - at]
+    leg.from == twin.to and leg.to == twin.from and leg.segment == twin.segment
+  }
+}
+
+pub spec fn is_way_back(back: [Stage], out: [Stage]) -> Bool {
+  back.size == out.size and every at, stage in back { stage.mirrors(out[out.size - 1 - at]) }
 }
 
 // Whether the stage is one direct leg between the two waypoints, or the way between them along the

@@ -69,6 +69,7 @@ pub spec fn would_have(fault: Fault, hop: Hop, leg: Leg, charts: Charts) -> Bool
 }
 
 pub spec fn warns_of(warning: Diagnostic, fault: Fault) -> Bool {
+  opaque
   any error: Diagnostic {
     describes(error, fault)
       and warning.span == error.span

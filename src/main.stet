@@ -63,6 +63,8 @@ fn run(options: Options) -> Bool {
     interpret called and result == not (interpret returned :refused(_))
   }
 
+  claim before Flight.of(_, _, wants_return) { wants_return == options.round_trip }
+
   known = load(options.waypoints, text => Waypoints.parse(text))
   loaded = Charts {
     waypoints: known,

@@ -2,7 +2,7 @@
 import ./airways { carried_row_is_unique }
 import ./charts { Charts }
 import ./diagnostic { Diagnostic }
-import ./expand { Stage, expand, fly_through }
+import ./expand { Stage, expand, fly_through, is_way_back, way_back }
 import ./fault {
   Fault, describe_each, describes, faults, faults_of_leg, faults_of_legs, retraces, warns_of,
   would_have,
@@ -40,7 +40,7 @@ spec fn keep_directions(stages: [Stage]) -> Bool {
   }
 }
 
-spec fn is_safe(leg: Leg, hop: Hop, charts: Charts) -> Bool {
+pub spec fn is_safe(leg: Leg, hop: Hop, charts: Charts) -> Bool {
   :airway(name) = hop.via else return true
   feet = hop.cruise.altitude.feet
   any row: Segment { row.airway == name and retraces(leg, row, charts) } and every row: Segment {
@@ -61,6 +61,30 @@ proof fn permitted_leg_is_safe(leg: Leg, hop: Hop, charts: Charts) {
 
   // The segment that was checked is the only row that the leg could break.
   if hop.via is :airway(name) { carried_row_is_unique(charts.airways, name, leg) }
+}
+
+pub proof fn way_back_is_safe(back: Plan, out: Plan, route: Route, charts: Charts) {
+  require is_way_back(back.stages, out.stages) and is_expansion(out.stages, route, charts)
+  claim every stage in back.stages {
+    every leg in stage.legs { is_safe(leg, stage.hop, charts) }
+  } by {
+    permitted_leg_is_safe(leg, stage.hop, charts)
+  }
+}
+
+// A one-way segment can't allow both a leg and its twin.
+pub proof fn round_trip_is_two_way(back: Plan, out: Plan, route: Route, charts: Charts) {
+  require is_way_back(back.stages, out.stages) and is_expansion(out.stages, route, charts)
+  claim not uses_one_way(out.stages)
+
+  prove every at, stage in out.stages {
+    every i, leg in stage.legs { leg.segment?.direction != :one_way }
+  } by {
+    spec twin = back.stages[out.stages.size - 1 - at]
+    prove twin.mirrors(stage) and is_permitted(twin)
+    prove twin.legs[stage.legs.size - 1 - i].from == leg.to
+    prove leg.from != leg.to
+  }
 }
 
 pub fn Plan.of(route: Route, charts: Charts) -> Plan {
@@ -114,7 +138,20 @@ pub fn Plan.of(route: Route, charts: Charts) -> Plan {
 }
 
 // The same legs from the other end, which have to pass in their own right.
-pub fn Plan.reversed(self) -> Plan { approve(@stages.reversed().map(stage => stage.reversed())) }
+pub fn Plan.reversed(self) -> Plan {
+  claim if succeeds { is_way_back(result.stages, @stages) }
+  claim if fails refusal {
+    uses_one_way(@stages) and describe_each(refusal.errors, faults(way_back(@stages)))
+  }
+
+  approve(way_back(@stages))
+}
+
+pub spec fn uses_one_way(stages: [Stage]) -> Bool {
+  any stage in stages {
+    any leg in stage.legs { leg.segment?.direction == :one_way }
+  }
+}
 
 fn expand_route(route: Route, charts: Charts) -> List<Stage> {
   claim if succeeds { is_expansion(result, route, charts) and is_unbroken(result) }
@@ -248,6 +285,11 @@ fn retracings(hop: Hop, leg: Leg, charts: Charts) -> List<Fault> {
     // Each segment so far has objected. Without this, the proof takes a long search.
     invariant (found.size > 0) == (at > 0) and every earlier in retraced[..at] {
       not obeys_segment(Leg { ..leg, segment: earlier }, hop.cruise.altitude.feet)
+    }
+
+    invariant every fault: Fault {
+      found.has(fault)
+        == (retraced[..at].has(fault.segment) and would_have(fault, hop, leg, charts))
     }
 
     objections = leg_faults(hop, Leg { ..leg, segment })
