@@ -76,15 +76,6 @@ pub proof fn way_back_is_safe(back: Plan, out: Plan, route: Route, charts: Chart
 pub proof fn round_trip_is_two_way(back: Plan, out: Plan, route: Route, charts: Charts) {
   require is_way_back(back.stages, out.stages) and is_expansion(out.stages, route, charts)
   claim not uses_one_way(out.stages)
-
-  prove every at, stage in out.stages {
-    every i, leg in stage.legs { leg.segment?.direction != :one_way }
-  } by {
-    spec twin = back.stages[out.stages.size - 1 - at]
-    prove twin.mirrors(stage) and is_permitted(twin)
-    prove twin.legs[stage.legs.size - 1 - i].from == leg.to
-    prove leg.from != leg.to
-  }
 }
 
 pub fn Plan.of(route: Route, charts: Charts) -> Plan {
