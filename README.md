@@ -78,6 +78,26 @@ your waypoints and airways, and adds one of each where the height changes partwa
 has an altitude at the start and at each change, in its stretch's unit, and a region for each shared
 name.
 
+## The way back
+
+With `--return`, the table goes on with the same legs in the opposite order. Each has its ends
+swapped, and keeps its airway or `DCT`, its distance and its altitude. The total counts both ways.
+
+    $ tmp/main --return -w sample/waypoints.txt -a sample/airways.txt ALPHA/FL240 L9 BRAVO/9000FT DCT GOLF
+    LEG  FROM      TO        VIA     NM  ALTITUDE
+      1  ALPHA.EG  BRAVO.EG  L9    56.1  FL240
+      2  BRAVO.EG  GOLF.ED   DCT  280.2  9000FT
+      3  GOLF.ED   BRAVO.EG  DCT  280.2  9000FT
+      4  BRAVO.EG  ALPHA.EG  L9    56.1  FL240
+    Total: 4 legs, 672.5 NM
+
+- A route that's refused on the way out is answered as usual, with the same errors and offers.
+- The way back has to pass too, so a route along a one-way segment is refused. The error points to
+  the airway. No altitude mends that, so an offer from `--fit` along such a segment only passes
+  without `--return`.
+- The way out's warnings aren't repeated. A direct hop can get a new one, if it comes back against a
+  one-way segment.
+
 ## Files
 
 Both have a row on each line, with spaces or tabs between fields. `#` starts a comment.
@@ -109,16 +129,22 @@ Proved, for all files and routes:
   refused, and the candidates picked out to be shown are just those that tie.
 - **No false refusals.** A route that has been read passes if its names are settled, each hop leads
   to a different waypoint that its airway can reach, and no leg breaks a restriction.
+- **The way back.** It has the way out's legs in the opposite order, with their ends swapped, and
+  with the same airways and altitudes. A refusal of the way out is unchanged by `--return`. If the
+  way out passes, the route is refused just if it uses a one-way segment. Then each restriction that
+  the way back breaks gets one error, and the route isn't picked out for `--fit`.
 - **Errors.** Once a route has been expanded, each broken restriction gets one error, in the order
-  flown, and there are no others. The error blames the airway or the altitude in force, and names
-  the leg and the segment. The error that's made for a name that can't be settled, or a hop that
-  can't be flown, blames the token that NOTES.md gives. Passing it on from there is only tested.
+  flown, and there are no others. The way back only counts if the way out passes. The error blames
+  the airway or the altitude in force, and names the leg and the segment. The error that's made for
+  a name that can't be settled, or a hop that can't be flown, blames the token that NOTES.md gives.
+  Passing it on from there is only tested.
 - **Warnings.** Each is about a direct hop, and a restriction that it would break on a segment
   between the same two waypoints. A hop is warned about if there are such segments and none of them
-  would allow it, and never otherwise.
-- **Offers.** A refused route is picked out for `--fit` just if it can be expanded and breaks no
-  direction. An offer is then made, unless some legs allow no level, and then just those are named.
-  In an offer, each leg's height is a level that it allows.
+  would allow it, and never otherwise. On the way back, just the repeats are left out, as NOTES.md
+  defines them.
+- **Offers.** A refused route is picked out for `--fit` just if its way out can be expanded, and
+  breaks a band but no direction. An offer is then made, unless some legs allow no level, and then
+  just those are named. In an offer, each leg's height is a level that it allows.
 - **Files.** If a file is accepted, every row is kept, with each column in its place and each
   segment under its own airway, and nothing is added.
 - **The command.** A table of legs is only made for a route that has just passed. Unless you only
@@ -131,7 +157,7 @@ skips this check. That the check never fails, which would crash the program, is 
 The proofs take these as given, so they're only tested:
 - Splitting text into lines, fields and tokens, and a waypoint from its altitude, reading a name or
   `DCT`, and where in the line a token lies.
-- Distances, which are great circles on a sphere.
+- Distances, which are great circles on a sphere, and the same on the way back.
 - That a well-formed file or route is accepted, that a fork, a loop or a repeated segment isn't, and
   the errors for mistakes in the notation or in a file.
 - That each line of input is answered, against the files that the command line names, and that the
@@ -149,4 +175,4 @@ airways and altitudes, every airways file of up to four rows on four waypoints, 
 300,000 waypoints. A plain model also predicts the output and exit code for 15,000 routes in 5,000
 random worlds, which lie on the equator, across the date line, around a pole, meters apart or
 anywhere at all. It predicts what `--fit` adds for 3,600 more, and each of their offers is pasted
-back.
+back. It also predicts the answer with `--return` for 4,500 routes.
