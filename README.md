@@ -117,56 +117,59 @@ order. An airway may have gaps, but it may not fork, loop or join the same two w
 
 ## What's proved, and what's only tested
 
+The proofs cover how a route is worked out and judged. Most of the reading that comes before that,
+and the printing that comes after, is only tested.
+
 Proved, for all files and routes:
-- **Restrictions.** In a route that passes, each leg along an airway is a row of that airway, and
-  neither runs against its direction nor leaves its band.
-- **Legs.** They join up, from the waypoint that the first name means to the one that the last name
-  means, by way of each one between. A hop follows the airway named and never doubles back, and
-  `DCT` is one leg. Each hop has the last altitude written before it.
+- **Restrictions.** In a route that passes, each leg along an airway is a segment of that airway,
+  and neither runs against its direction nor leaves its band.
+- **Legs.** They join up, and go through the route's waypoints in order, from the first to the last.
+  A hop follows the airway named and never doubles back, and `DCT` is one leg. Each hop has the last
+  altitude written before it.
 - **Names.** A name means a waypoint that has that name and any region written, and is on the
-  adjoining airways. Any other such waypoint is more than a meter farther from the previous one, in
-  whole meters, and the first name has no other. If that doesn't settle a name, the route is
-  refused, and the candidates picked out to be shown are just those that tie.
+  adjoining airways. If several fit, it means the nearest to the previous waypoint, which has to win
+  by more than a meter, in whole meters. If they tie, or nothing comes before, the route is refused,
+  and the candidates are just those still in the running.
 - **No false refusals.** A route that has been read passes if its names are settled, each hop leads
   to a different waypoint that its airway can reach, and no leg breaks a restriction.
 - **The way back.** It has the way out's legs in the opposite order, with their ends swapped, and
-  with the same airways and altitudes. A refusal of the way out is unchanged by `--return`. If the
-  way out passes, the route is refused just if it uses a one-way segment. Then each restriction that
-  the way back breaks gets one error, and the route isn't picked out for `--fit`.
-- **Errors.** Once a route has been expanded, each broken restriction gets one error, in the order
+  with the same airways and altitudes. `--return` doesn't change a refusal of the way out. If the
+  way out passes, the way back is refused if it uses a one-way segment, and never otherwise.
+- **Errors.** Once a route's legs are known, each broken restriction gets one error, in the order
   flown, and there are no others. The way back only counts if the way out passes. The error blames
-  the airway or the altitude in force, and names the leg and the segment. The error that's made for
-  a name that can't be settled, or a hop that can't be flown, blames the token that NOTES.md gives.
-  Passing it on from there is only tested.
-- **Warnings.** Each is about a direct hop, and a restriction that it would break on a segment
-  between the same two waypoints. A hop is warned about if there are such segments and none of them
-  would allow it, and never otherwise. On the way back, just the repeats are left out, as NOTES.md
-  defines them.
-- **Offers.** A refused route is picked out for `--fit` just if its way out can be expanded, and
-  breaks a band but no direction. An offer is then made, unless some legs allow no level, and then
-  just those are named. In an offer, each leg's height is a level that it allows.
+  the airway or the altitude in force, and names the leg and the segment.
+- **Warnings.** A direct hop is warned about if it joins the two ends of a segment, and no segment
+  between them would allow it. Each warning names a restriction that such a hop would break. The way
+  back gets its warnings too, except for those that NOTES.md calls repeats.
+- **Offers.** A route qualifies for `--fit` if its way out breaks a band and has no other mistake,
+  and never otherwise. It then has an offer, unless some legs allow no level, and then just those
+  are named. In an offer, each leg's height is a level that it allows.
 - **Files.** If a file is accepted, every row is kept, with each column in its place and each
   segment under its own airway, and nothing is added.
-- **The command.** A table of legs is only made for a route that has just passed. Unless you only
-  ask for help, the exit code is 0 only if there was a route and none was refused.
+- **The command.** A table of legs is only made for a route that has just passed. Once the command
+  line has been accepted, the exit code is 0 only if there was a route and none was refused.
 
-Each offer is also checked as it's made: its text is read back against the same files, and has to
-pass, with the same legs and airways, at the heights that were chosen. It's proved that no offer
-skips this check. That the check never fails, which would crash the program, is only tested.
+Each offer is also checked as it's made: its text is read back against the same files, without
+`--return`, and has to pass with the same legs and airways. It's proved that no offer skips this
+check. That the check never fails, which would crash the program, is only tested.
 
-The proofs take these as given, so they're only tested:
-- Splitting text into lines, fields and tokens, and a waypoint from its altitude, reading a name or
-  `DCT`, and where in the line a token lies.
-- Distances, which are great circles on a sphere, and the same on the way back.
-- That a well-formed file or route is accepted, that a fork, a loop or a repeated segment isn't, and
-  the errors for mistakes in the notation or in a file.
-- That each line of input is answered, against the files that the command line names, and that the
-  errors and warnings which were found all get printed.
-- Which of the allowed levels each offer takes, and whether there's a steady one. That `--fit`
-  prints its advice for the routes that were picked out, and changes no other output.
-- How things are written: offers and their distances, the table and its total, the list of
-  candidates, an error's pointer and line number, and the text of a waypoint, an altitude or a
-  segment.
+Only tested:
+- **Reading.** Splitting text into lines and words, and reading a route's words as names, altitudes
+  or `DCT`. That a well-formed file or route is accepted, and that a fork, a loop or a repeated
+  segment isn't.
+- **Distances.** They're great circles on a sphere, and the same on the way back.
+- **Running.** That each route you give is answered, against the files that you name, and that a
+  bad command line exits with 2.
+- **The table.** That it shows the legs and altitudes that were worked out, both out and back, and
+  adds up their distances.
+- **Messages.** That the errors, warnings and candidates which were found all get printed, with the
+  pointer and the line number in the right place. That a warning is given once, and not more often.
+- **Other errors.** Those for a mistake in the notation, a file, a name or a hop. For a name or a
+  hop, it's proved that the error blames the token that NOTES.md gives, but not that it reaches you
+  unchanged.
+- **Offers.** Which of the allowed levels each takes, whether there's a steady one, and the distance
+  under each. That `--fit` prints them for the routes that qualify, and changes no other output.
+- **Spelling.** How a waypoint, an altitude, a segment or an offer is written out.
 
 The proofs don't rule out a crash or an endless loop.
 
