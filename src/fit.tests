@@ -156,6 +156,55 @@ test "bands that share no level get only a stepped offer, which keeps its hump" 
     """
 }
 
+test "FL999 passes however it's written, and a foot more gets no offer" with scenarios {
+  input = """
+    ALPHA/FL0999 DCT CHARL/99900FT DCT ECHO
+    ALPHA/FL240 DCT CHARL/99901FT DCT ECHO
+    ALPHA/FL1000 L9 BRAVO DCT ECHO
+    """
+  stdout = """
+    Line 1: ALPHA/FL0999 DCT CHARL/99900FT DCT ECHO
+    LEG  FROM      TO        VIA     NM  ALTITUDE
+      1  ALPHA.EG  CHARL.EG  DCT  120.1  FL999
+      2  CHARL.EG  ECHO.LF   DCT  120.1  99900FT
+    Total: 2 legs, 240.2 NM
+
+    Line 2: ALPHA/FL240 DCT CHARL/99901FT DCT ECHO
+    Refused
+
+    Line 3: ALPHA/FL1000 L9 BRAVO DCT ECHO
+    Refused
+
+    """
+  with_files(one_way_airways, () => {
+    ran = run_command("--fit -w w -a a", input: input)
+    expect (ran.exit_code, ran.stdout) == (1, stdout)
+    expect ran.stderr.lines().filter(line => not line.starts_with(" ")) == [
+      "2:23: error: expected an altitude of at most FL999, but found '99901FT'",
+      "3:7: error: expected an altitude of at most FL999, but found 'FL1000'",
+    ]
+  })
+}
+
+test "the levels stop at FL999, though a band reaches higher" with scenarios {
+  stdout = """
+    Line 1: ALPHA/FL250 L9 BRAVO
+    Refused
+    Steady: ALPHA/FL990 L9 BRAVO
+      60.0 NM at another altitude
+
+    Line 2: ALPHA/FL240 L9 BRAVO
+    Refused
+    No fit: leg ALPHA.EG to BRAVO.EG
+
+    """
+  with_files(airway_with(["FL990 FL9999"]), () => {
+    ran = run_command("--fit -w w -a a", input: "ALPHA/FL250 L9 BRAVO\nALPHA/FL240 L9 BRAVO\n")
+    expect (ran.exit_code, ran.stdout) == (1, stdout)
+    expect ran.stderr.count("is below the band") == 2
+  })
+}
+
 test "an offer's check refuses a route that's refused, or has other legs or heights" {
   charts = read_charts(waypoints_text, one_way_airways)
   legs = legs_of(Plan.of(Route.parse("ALPHA/FL240 L9 CHARL DCT DELTA.LF"), charts).stages)

@@ -44,6 +44,20 @@ test "a route that's refused prints no legs, and exits with 1" with scenarios {
   })
 }
 
+test "an altitude above FL999 is refused on any kind of hop, and gets no offer" with scenarios {
+  route = each("ALPHA/FL2400 DCT GOLF", "ALPHA/FL2400 DCT ECHO", "ALPHA/FL2400 L9 BRAVO DCT GOLF")
+  options = each("", "--fit")
+  stderr = """
+    1:7: error: expected an altitude of at most FL999, but found 'FL2400'
+      {route}
+            ^^^^^^
+
+    """
+  with_samples(() => {
+    expect run_command("-w w -a a {options} {route}") == CommandResult { exit_code: 1, stderr }
+  })
+}
+
 test "a word that's left out is blamed where it's missing, and not further on" with scenarios {
   with_samples(() => {
     expect run_command("-w w -a a ALPHA/FL240 BRAVO L9 ECHO").stderr
