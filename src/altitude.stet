@@ -4,6 +4,9 @@ const feet_per_flight_level = 100
 
 pub const altitude_examples = "FL240 or 8500FT"
 
+// The highest that a route may fly. A band may reach higher.
+pub const ceiling = Altitude { feet: 99_900, is_flight_level: true }
+
 // It remembers its unit, so that it's shown as it was written.
 pub data Altitude { feet: Int, is_flight_level: Bool }
 

@@ -30,6 +30,7 @@ pub fn Flown.meters(self, known: Waypoints) -> F64 { known.meters_between(@leg.f
 // The rule in the ticket's words. It's deliberately separate from Limits, which it checks.
 pub spec fn Flown.allows(self, feet: Int) -> Bool {
   (feet - @hop.cruise.altitude.feet) % 2000 == 0
+    and feet <= 99_900
     and if @leg.segment is some(segment) {
       segment.band.lowest.feet <= feet <= segment.band.highest.feet
     }

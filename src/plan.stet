@@ -17,6 +17,7 @@ import ./segment { Breach, Segment }
 // A route that has passed. Legs are only ever printed from one of these.
 pub type Plan { pub readonly stages: List<Stage> }
   claim every stage in @stages { is_permitted(stage) }
+  claim every stage in @stages { stage.hop.cruise.altitude.feet <= 99_900 }
 
 // `out_of_band` has the route's stages if it's refused only for its bands.
 pub data Refusal { errors: List<Diagnostic>, out_of_band: List<Stage>? = none }

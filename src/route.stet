@@ -1,5 +1,5 @@
 // The route notation, whose grammar is in README.md.
-import ./altitude { Altitude, altitude_examples }
+import ./altitude { Altitude, altitude_examples, ceiling }
 import ./charts { Charts }
 import ./diagnostic { Diagnostic, Span }
 import ./names { Reference }
@@ -22,7 +22,7 @@ pub Via is Shown {
 
 // A waypoint and an altitude, each with the place where the route has it.
 pub data Mention { reference: Reference, span: Span }
-pub data Cruise { altitude: Altitude, span: Span }
+pub data Cruise { altitude: Altitude, span: Span } where altitude.feet <= ceiling.feet
 
 data Token { text: Str, start: Int }
 
