@@ -24,6 +24,7 @@
 9. `--fit` never changes whether a route passes, its table, its errors or its warnings.
 10. With `--return`, the way back goes through the very waypoints of the way out, in the opposite
     order, even where a name is shared, and each leg has the altitude that it had going out.
+11. No route passes, and none is offered, with a leg above 99,900 feet.
 
 ## Other rules
 - An altitude changes at its waypoint, so each leg has one altitude, and no climb is checked.

@@ -33,10 +33,12 @@ every route passed, 1 if one was refused, and 2 for a bad file or command line.
 - Spaces or tabs separate waypoints from airways. Names, regions and airways are ASCII letters and
   digits, in either case, and can't be `DCT`.
 - An airway stands for all of its segments between the two waypoints.
-- `DCT` is a direct hop. It uses no airway, so it has no restrictions. You get a warning if it joins
-  the two ends of a segment, and no segment between them would have allowed it.
+- `DCT` is a direct hop. It uses no airway, so it has no direction or band. You get a warning if it
+  joins the two ends of a segment, and no segment between them would have allowed it.
 - An altitude holds from its waypoint until the next change. `FL240` is `24000FT`. To change partway
   along an airway, name the airway again: `ALPHA/FL240 L9 CHARL/FL300 L9 ECHO`.
+- An altitude may be at most `FL999`, which is `99900FT`, and leading zeros don't matter. A higher
+  one is a mistake in the notation, on any kind of hop, and gets no offer from `--fit`.
 
 A shared name means the waypoint that's on the airways before and after it. If that leaves several,
 it means the one nearest to the previous waypoint in the line. If they tie, or nothing comes before,
@@ -63,9 +65,9 @@ It's still refused, with the same errors and exit code. The offers go to standar
       63.9 NM at another altitude
 
 - A *stretch* is the legs from one written altitude up to the next. Its *levels* are that altitude
-  plus or minus any multiple of 2,000 feet. A leg allows the levels inside its band, and a direct
-  hop allows them all. If any leg allows none, there's no offer, and each such leg gets a line, in
-  the order flown: `No fit: leg BRAVO.EG to CHARL.EG`.
+  plus or minus any multiple of 2,000 feet, up to `FL999`. A leg allows the levels inside its band,
+  and a direct hop allows them all. If any leg allows none, there's no offer, and each such leg gets
+  a line, in the order flown: `No fit: leg BRAVO.EG to CHARL.EG`.
 - **Steady** flies each stretch at the level nearest to its written altitude that all its legs
   allow. It's left out if some stretch has none.
 - **Stepped** gives each leg its own nearest level, and then flattens short humps and dips. A run of
@@ -112,8 +114,9 @@ waypoints of the same name apart.
     L9        ALPHA.EG  BRAVO.EG  both       5000FT  FL460
     L9        BRAVO.EG  CHARL.EG  oneway     FL100   FL280
 
-`oneway` allows only FROM to TO, and a band includes both of its limits. Segments may come in any
-order. An airway may have gaps, but it may not fork, loop or join the same two waypoints twice.
+`oneway` allows only FROM to TO, and a band includes both of its limits, which may be above `FL999`.
+Segments may come in any order. An airway may have gaps, but it may not fork, loop or join the same
+two waypoints twice.
 
 ## What's proved, and what's only tested
 

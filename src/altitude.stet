@@ -30,6 +30,13 @@ pub fn Altitude.parse(word: Str) -> Altitude? {
   Altitude { feet: try digits.parse_digits(10), is_flight_level: false }
 }
 
+// Whether it's written as an altitude, even if its number is too large for Altitude.parse.
+pub fn is_altitude(word: Str) -> Bool {
+  upper = word.upper_ascii()
+  digits = upper.strip_prefix("FL") else upper.strip_suffix("FT") else return false
+  digits.bytes.parse_size_clamped() is not none
+}
+
 pub Altitude is Shown {
   fn text(self) -> Text {
     if @is_flight_level { "FL{(@feet / feet_per_flight_level).zero_pad(3)}" } else { "{@feet}FT" }

@@ -1,4 +1,5 @@
 // Chooses the heights at which a route's legs would fit their bands. All heights are in feet.
+import ./altitude { ceiling }
 import ./expand { Stage }
 import ./geo { meters_per_nautical_mile }
 import ./leg { Leg }
@@ -64,18 +65,20 @@ pub fn Flown.nearest_level(self) -> Int? {
 // The heights that are allowed, including both limits. There are none if the limits cross.
 data Limits { lowest: Int, highest: Int }
 
-const unlimited = Limits { lowest: Int.min_value(), highest: Int.max_value() }
+const widest = Limits { lowest: Int.min_value(), highest: ceiling.feet }
 
 fn Flown.limits(self) -> Limits {
-  segment = @leg.segment else return unlimited
-  Limits { lowest: segment.band.lowest.feet, highest: segment.band.highest.feet }
+  segment = @leg.segment else return widest
+  Limits { lowest: segment.band.lowest.feet, highest: min(segment.band.highest.feet, ceiling.feet) }
 }
 
 fn Limits.allow(self, feet: Int) -> Bool { @lowest <= feet <= @highest }
 
 spec fn Limits.are_within(self, flown: Flown) -> Bool {
-  segment = flown.leg.segment else return true
-  segment.band.lowest.feet <= @lowest and @highest <= segment.band.highest.feet
+  @highest <= 99_900
+    and if flown.leg.segment is some(segment) {
+      segment.band.lowest.feet <= @lowest and @highest <= segment.band.highest.feet
+    }
 }
 
 fn Limits.intersection(self, other: Limits) -> Limits {
@@ -109,7 +112,7 @@ pub fn steady(legs: [Flown]) -> List<Int>? {
     }
   }
 
-  var heights = List<Int>(), shared = unlimited
+  var heights = List<Int>(), shared = widest
   for at, flown in legs {
     invariant heights.size <= at and are_allowed(heights, legs[..heights.size])
     invariant every i in heights.size..at {
@@ -125,7 +128,7 @@ pub fn steady(legs: [Flown]) -> List<Int>? {
     shared = shared.intersection(flown.limits())
     if at + 1 < legs.size and legs[at + 1].hop.cruise == flown.hop.cruise { continue }
     heights.grow_to(at + 1, try shared.nearest_level(flown.written_feet()))
-    shared = unlimited
+    shared = widest
   }
 
   heights

@@ -8,7 +8,9 @@ import ./main
 data Point { name: Text, region: Text, north: Int, east: Int }
 data Height { feet: Int, written: Text, shown: Text }
 data Edge { airway: Text, from: Point, to: Point, is_one_way: Bool, low: Height, high: Height }
-data World { points: List<Point>, edges: List<Edge> }
+
+// The model of --fit draws its heights upward from `base_feet`.
+data World { points: List<Point>, edges: List<Edge>, base_feet: Int = 0 }
 
 // Hop i goes from fixes[i] to fixes[i + 1] by vias[i].
 data Trip { line: Text = "", fixes: List<Fix> = [], vias: List<Token> = [] }
@@ -206,6 +208,13 @@ fn choose(world: World, trip: Trip, at: Int, previous: Point?) -> Point {
 fn Trip.cruise(self, hop: Int) -> Change { @fixes[hop].change else @cruise(hop - 1) }
 
 fn fly(world: World, trip: Trip) -> List<Flown> {
+  for fix in trip.fixes {
+    if fix.change is some(Change { height, token }) and height.feet > 99_900 {
+      found = trip.line[token.start..token.start + token.text.size]
+      fail Remark { token, message: "expected an altitude of at most FL999, but found '{found}'" }
+    }
+  }
+
   var chosen = List<Point>(), legs = List<Flown>()
   for at in 0..trip.fixes.size { chosen.push(choose(world, trip, at, chosen.last())) }
 
@@ -486,7 +495,7 @@ fn random_height(edit rng: Rng, lowest: Int, choices: Int) -> Height {
 }
 
 // J1 and J2 both follow the points eastward. The bands cluster high, low or anywhere.
-fn banded_world(edit rng: Rng) -> World {
+fn banded_world(edit rng: Rng, base_feet: Int) -> World {
   var points = List<Point>(), edges = List<Edge>(), east = 0
   longest = [degree / 2, degree, 2 * degree][rng.below(3)]
   for id in "AX BX CX DX EX BY FX GX HX IX JX BZ KX EY".words() {
@@ -497,14 +506,15 @@ fn banded_world(edit rng: Rng) -> World {
   (floors, ceilings) = [(24, 1), (1, 24), (24, 24)][rng.below(3)]
   for airway in ["J1", "J2"] {
     for at in 1..points.size {
-      low = random_height(edit rng, 0, floors)
-      high = random_height(edit rng, max(low.feet / 500 * 500 + 1000, 13_000 - 500 * ceilings), 12)
+      low = random_height(edit rng, base_feet, floors)
+      above_base = max((low.feet - base_feet) / 500 * 500 + 1000, 13_000 - 500 * ceilings)
+      high = random_height(edit rng, base_feet + above_base, 12)
       is_one_way = rng.below(20) == 0
       edges.push(Edge { airway, from: points[at - 1], to: points[at], is_one_way, low, high })
     }
   }
 
-  World { points, edges }
+  World { points, edges, base_feet }
 }
 
 fn banded_trip(edit rng: Rng, world: World) -> Trip {
@@ -521,7 +531,7 @@ fn banded_trip(edit rng: Rng, world: World) -> Trip {
       height = if at > 0 and rng.below(3) == 0 {
         trip.cruise(at - 1).height
       } else {
-        random_height(edit rng, 0, 28)
+        random_height(edit rng, world.base_feet, 28)
       }
 
       change = Change { height, token: trip.write(edit rng, ["/"], height.written) }
@@ -547,7 +557,7 @@ fn World.nearest_level(self, legs: [Flown]) -> Int? {
   written = legs[0].cruise.height.feet
   for steps in 0..20 {
     for feet in [written - 2000 * steps, written + 2000 * steps] {
-      if legs.all(leg => @allows(leg, feet)) { return feet }
+      if feet <= 99_900 and legs.all(leg => @allows(leg, feet)) { return feet }
     }
   }
 
@@ -653,9 +663,9 @@ fn check_pasted(offer: Str, legs: [Flown]) {
     == legs.map(leg => "{leg.from.id()} {leg.to.id()} {leg.via.text}")
 }
 
-fn compare_fit(seed: Int, edit seen: Map<Text, Int>) {
+fn compare_fit(seed: Int, base_feet: Int, edit seen: Map<Text, Int>) {
   var rng = random.new(u64(seed))
-  world = banded_world(edit rng)
+  world = banded_world(edit rng, base_feet)
   world.write_files()
 
   var input = "", stdout = List<Text>()
@@ -681,8 +691,18 @@ test "--fit agrees with the model, and its offers pass when they're pasted back"
   set_time_limit(120s)
   scenarios.run(main.main, autostart: false, () => {
     var seen = Map<Text, Int>()
-    for seed in 0..1200 { compare_fit(seed, edit seen) }
+    for seed in 0..1200 { compare_fit(seed, 0, edit seen) }
     kinds = ["wrong way too", "no fit", "steady", "stepped", "both", "hump", "dip"]
     expect kinds.filter(kind => (seen.get(kind) else 0) < 100) == []
+  })
+}
+
+test "--fit agrees with the model where heights lie on both sides of FL999" with scenarios {
+  set_time_limit(120s)
+  scenarios.run(main.main, autostart: false, () => {
+    var seen = Map<Text, Int>()
+    for seed in 0..400 { compare_fit(seed, 88_900, edit seen) }
+    kinds = ["no fit", "steady", "stepped", "both"]
+    expect kinds.filter(kind => (seen.get(kind) else 0) < 20) == []
   })
 }

@@ -1,5 +1,5 @@
 // The route notation, whose grammar is in README.md.
-import ./altitude { Altitude, altitude_examples, ceiling }
+import ./altitude { Altitude, altitude_examples, ceiling, is_altitude }
 import ./charts { Charts }
 import ./diagnostic { Diagnostic, Span }
 import ./names { Reference }
@@ -126,10 +126,18 @@ fn parse_point(token: Token) -> (Mention, Cruise?) {
   mention = Mention { reference, span: name.span() }
 
   text = after else return (mention, none)
-  level = Token { text, start: mention.span.end + 1 }
-  altitude =
-    Altitude.parse(text) else fail level.unexpected("an altitude such as {altitude_examples}")
-  (mention, Cruise { altitude, span: level.span() })
+  (mention, parse_cruise(Token { text, start: mention.span.end + 1 }))
+}
+
+fn parse_cruise(token: Token) -> Cruise {
+  claim succeeds == (Altitude.parse(token.text) is some(written) and written.feet <= 99_900)
+
+  if Altitude.parse(token.text) is some(altitude) and altitude.feet <= ceiling.feet {
+    return Cruise { altitude, span: token.span() }
+  }
+
+  if is_altitude(token.text) { fail token.unexpected("an altitude of at most {ceiling}") }
+  fail token.unexpected("an altitude such as {altitude_examples}")
 }
 
 fn parse_via(token: Token) -> Via {

@@ -32,3 +32,21 @@ test "a mistake in the notation is blamed on its token" {
   expect refusal("A/FL100 J1 B/FL200")
     == "FL200@13: an altitude applies to the legs after it, but the route ends here"
 }
+
+test "an altitude may be at most FL999, however many digits it has" {
+  zeros = "0".repeat(each(0, 1, 40))
+  for highest in ["FL{zeros}999", "{zeros}99900ft"] {
+    expect refusal("A/{highest} DCT B") == "accepted"
+  }
+
+  // The last two don't fit an Int, once they're in feet.
+  too_high = each(
+    "fl{zeros}1000",
+    "{zeros}99901FT",
+    "FL{zeros}92233720368547759",
+    "{zeros}9223372036854775808FT",
+  )
+  rest = each("", " J1 C", " DCT C")
+  expect refusal("A/FL100 J1 B/{too_high}{rest}")
+    == "{too_high}@13: expected an altitude of at most FL999, but found '{too_high}'"
+}

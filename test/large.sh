@@ -57,16 +57,32 @@ expect_exit 1 --fit < route
 expect_lines 50000 err "is below the band"
 expect_lines 1 out "Steady: P0/FL110 J1 P1 J1 P2 "
 
-# A staircase of 150,000 levels up and as many down. Its top is flattened a step at a time, until
-# it's 100 NM long.
+# A staircase of bands, 150,000 steps up and as many down. The levels stop at FL999.
 awk -v n=$count 'BEGIN {
   for (i = 1; i <= n; i++)
     printf "J1 P%d.X P%d.X both FL000 FL%d\n", i - 1, i, 20 * (i <= n / 2 ? i : n + 1 - i)
 }' > airways
 expect_exit 1 --fit "P0/FL9000000 J1 P$count"
+expect_lines 1 err "at most FL999"
+[ ! -s out ]
+
+expect_exit 1 --fit "P0/FL980 J1 P$count"
 expect_lines 1 out "Steady: P0/FL020 J1 P$count"
-expect_lines 1 out " J1 P148334/FL2966700 J1 P151666/FL2966680 J1 "
-expect_lines 2 out "9006.1 NM at another altitude"
+expect_lines 1 out " J1 P48/FL980 J1 P299952/FL960 J1 "
+
+# In the middle is a staircase of 48 levels, with 100 legs to a step. Its top is flattened a step at
+# a time, until it's 100 NM long. On either side, each leg needs another level than the last.
+awk -v n=$count 'BEGIN {
+  for (i = 1; i <= n; i++) {
+    step = 48 - int((i <= n / 2 ? n / 2 - i : i - 1 - n / 2) / 100)
+    low = step > 0 ? 0 : i % 2
+    printf "J1 P%d.X P%d.X both FL%d FL%d\n", i - 1, i, 20 * low, 20 * (step > 0 ? step : low)
+  }
+}' > airways
+expect_exit 1 --fit "P0/FL980 J1 P$count"
+expect_lines 1 out "Stepped: P0/FL020 J1 P1/FL000 J1 P2/FL020 J1 "
+expect_lines 1 out " J1 P148300/FL640 J1 P151700/FL620 J1 "
+expect_lines 1 out "9006.1 NM at another altitude"
 
 sed -n 's/^Stepped: //p' out > route
 expect_exit 0 < route
