@@ -23,6 +23,7 @@ const two_way_airways = """
   """
 
 const one_way_airways = two_way_airways.replace("CHARL.EG both", "CHARL.EG oneway")
+const twice_one_way_airways = one_way_airways.replace("ECHO.LF both 3000", "ECHO.LF oneway 3000")
 
 fn with_files(airways_text: Str, scene: fn()) {
   scenarios.run(
@@ -124,7 +125,8 @@ test "each line of input is flown back, under its heading as written" with scena
   })
 }
 
-test "offers and their distances are for the way out alone" with scenarios {
+test "offers are for the way out alone, and then each leg with no way back is named"
+    with scenarios {
   stdout = """
     Steady: ALPHA/FL270 L9 ECHO
       240.2 NM at another altitude
@@ -132,10 +134,54 @@ test "offers and their distances are for the way out alone" with scenarios {
       60.0 NM at another altitude
 
     """
-  with_files(each(two_way_airways, one_way_airways), () => {
+  (airways_text, added): (Str, Str) = each(
+    (two_way_airways, ""),
+    (one_way_airways, "No way back: leg CHARL.EG to BRAVO.EG\n"),
+    (
+      twice_one_way_airways,
+      "No way back: leg ECHO.LF to DELTA.LF\nNo way back: leg CHARL.EG to BRAVO.EG\n",
+    ),
+  )
+  with_files(airways_text, () => {
     stderr = run_command("-w w -a a ALPHA/FL350 L9 ECHO").stderr
     expect stderr.count("above") == 1
     expect run_command("--return --fit -w w -a a ALPHA/FL350 L9 ECHO")
+      == CommandResult { exit_code: 1, stdout: stdout + added, stderr }
+  })
+}
+
+test "there's only said to be no way back under an offer, and never for a direct hop"
+    with scenarios {
+  input = """
+    ALPHA/FL470 L9 BRAVO/FL240 DCT CHARL
+    CHARL/FL350 L9 BRAVO
+    BRAVO/FL050 L9 CHARL
+    BRAVO/FL050 L9 ECHO UN5 FOXTR
+    """
+  stdout = """
+    Line 1: ALPHA/FL470 L9 BRAVO/FL240 DCT CHARL
+    Refused
+    Steady: ALPHA/FL450 L9 BRAVO/FL240 DCT CHARL
+      60.0 NM at another altitude
+
+    Line 2: CHARL/FL350 L9 BRAVO
+    Refused
+
+    Line 3: BRAVO/FL050 L9 CHARL
+    Refused
+    Steady: BRAVO/FL110 L9 CHARL
+      60.0 NM at another altitude
+    No way back: leg CHARL.EG to BRAVO.EG
+
+    Line 4: BRAVO/FL050 L9 ECHO UN5 FOXTR
+    Refused
+    No fit: leg ECHO.LF to FOXTR.LF
+
+    """
+  with_files(twice_one_way_airways.replace("FL080", "FL100").replace("FL250", "FL460"), () => {
+    stderr = run_command("-w w -a a", input: input).stderr
+    expect stderr.contains("one-way")
+    expect run_command("--fit --return -w w -a a", input: input)
       == CommandResult { exit_code: 1, stdout, stderr }
   })
 }
