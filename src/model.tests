@@ -654,6 +654,11 @@ fn model_fit(edit rng: Rng, world: World, trip: Trip, edit seen: Map<Text, Int>)
   if is_same { steady } else { steady + stepped }
 }
 
+fn offered_route(line: Str) -> Text? {
+  ("Steady" | "Stepped", some(offer)) = line.cut_text(": ") else return none
+  offer
+}
+
 // Pastes the offer back, and compares its table's legs with those of the trip.
 fn check_pasted(offer: Str, legs: [Flown]) {
   ran = run_command("-w w -a a {offer}")
@@ -675,9 +680,7 @@ fn compare_fit(seed: Int, base_feet: Int, edit seen: Map<Text, Int>) {
     input += "{trip.line}\n"
     stdout.extend(model(world, trip).stdout(trip, line) + added)
     for text in added {
-      if text.cut_text(": ") is ("Steady" | "Stepped", some(offer)) {
-        check_pasted(offer, fly(world, trip))
-      }
+      if offered_route(text) is some(offer) { check_pasted(offer, fly(world, trip)) }
     }
   }
 
@@ -704,5 +707,46 @@ test "--fit agrees with the model where heights lie on both sides of FL999" with
     for seed in 0..400 { compare_fit(seed, 88_900, edit seen) }
     kinds = ["no fit", "steady", "stepped", "both"]
     expect kinds.filter(kind => (seen.get(kind) else 0) < 20) == []
+  })
+}
+
+fn compare_fit_return(seed: Int, edit seen: Map<Text, Int>) {
+  var rng = random.new(u64(seed))
+  world = banded_world(edit rng, 0)
+  world.write_files()
+
+  for _ in 0..routes_per_world {
+    trip = banded_trip(edit rng, world)
+    var stdout = model_fit(edit rng, world, trip, edit seen)
+    if stdout.is_empty() { continue }
+
+    // This part doesn't rely on the model: an offer comes home unless the answer says that it
+    // won't.
+    ran = run_command("-w w -a a --fit --return {trip.line}")
+    offers = ran.stdout.lines().filter_map(offered_route)
+    is_stranded = ran.stdout.contains("No way back")
+    for offer in offers {
+      pasted = run_command("-w w -a a --return {offer}")
+      expect (seed, offer, pasted.exit_code) == (seed, offer, if is_stranded { 1 } else { 0 })
+      seen.increment(if is_stranded { "no way back" } else { "comes home" })
+    }
+
+    for leg in reverse fly(world, trip) {
+      if not offers.is_empty() and leg.edge is some(at) and world.edges[at].is_one_way {
+        stdout.push("No way back: leg {leg.to.id()} to {leg.from.id()}")
+      }
+    }
+
+    expect (seed, ran.exit_code, unpadded(ran.stdout)) == (seed, 1, stdout)
+  }
+}
+
+test "an offer passes with --return just if it came with no line against that" with scenarios {
+  set_time_limit(120s)
+  scenarios.run(main.main, autostart: false, () => {
+    var seen = Map<Text, Int>()
+    for seed in 0..500 { compare_fit_return(seed, edit seen) }
+    expect ["no way back", "comes home", "no fit"].filter(kind => (seen.get(kind) else 0) < 50)
+      == []
   })
 }
