@@ -1,11 +1,7 @@
 # Notes
 
 ## Open questions
-- What should `--return` do if the way out uses a one-way segment? The ticket shows the way back
-  for any route that passes, but that one would break rule 1. For now the whole route is refused.
-- Should `--fit --return` make an offer for a route whose way out breaks a band and also uses a
-  one-way segment? For now it does, as the ticket and rule 8 ask. The offer passes as a route, but
-  with `--return` again its way back is refused, since no altitude mends a direction.
+None.
 
 ## Rules that must always hold
 1. No route passes if a leg runs against a one-way segment, even a leg that I never spelled out.
@@ -18,7 +14,8 @@
 5. Each error points to the token responsible, and one about a restriction names the segment.
 6. I'm never told that a leg breaks a restriction when it doesn't.
 7. Every offer from `--fit` passes when I paste it back with the same files, and flies the same
-   legs, between the same waypoints and along the same airways, as the route that I wrote.
+   legs, between the same waypoints and along the same airways, as the route that I wrote. An offer
+   from `--fit --return` passes with `--return` if, and only if, it came with no `No way back` line.
 8. With `--fit`, a route that's refused only for its bands always gets an offer, unless one of its
    legs allows no level.
 9. `--fit` never changes whether a route passes, its table, its errors or its warnings.

@@ -95,8 +95,12 @@ swapped, and keeps its airway or `DCT`, its distance and its altitude. The total
 
 - A route that's refused on the way out is answered as usual, with the same errors and offers.
 - The way back has to pass too, so a route along a one-way segment is refused. The error points to
-  the airway. No altitude mends that, so an offer from `--fit` along such a segment only passes
-  without `--return`.
+  the airway.
+- No altitude mends that, so an offer from `--fit` along such a segment only passes without
+  `--return`. With both options, the last offer and its distance are followed by a line for each leg
+  that would come back against a one-way segment, in the order flown back:
+  `No way back: leg CHARL.EG to BRAVO.EG`. A direct hop never gets one, and nor does a route with no
+  offer. An offer that comes with no such line passes with `--return` too.
 - The way out's warnings aren't repeated. A direct hop can get a new one, if it comes back against a
   one-way segment.
 

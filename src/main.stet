@@ -64,6 +64,7 @@ fn run(options: Options) -> Bool {
   }
 
   claim before Flight.of(_, _, wants_return) { wants_return == options.round_trip }
+  claim before fit.advise(_, _, wants_return) { wants_return == options.round_trip }
 
   known = load(options.waypoints, text => Waypoints.parse(text))
   loaded = Charts {
@@ -74,7 +75,10 @@ fn run(options: Options) -> Bool {
   if options.route.is_empty() { return interpret_input(loaded, options) }
   :refused(out_of_band) =
     interpret(options.route.join(" "), 1, loaded, options.round_trip) else return true
-  if options.fit and out_of_band is some(stages) { print_advice(stages, loaded) }
+  if options.fit and out_of_band is some(stages) {
+    print_advice(stages, loaded, options.round_trip)
+  }
+
   false
 }
 
@@ -111,7 +115,10 @@ fn interpret_input(loaded: Charts, options: Options) -> Bool {
       has_route = true
       if interpret(text, line, loaded, options.round_trip) is :refused(out_of_band) {
         Console.print("Refused")
-        if options.fit and out_of_band is some(stages) { print_advice(stages, loaded) }
+        if options.fit and out_of_band is some(stages) {
+          print_advice(stages, loaded, options.round_trip)
+        }
+
         all_passed = false
       }
     }
@@ -150,6 +157,7 @@ fn interpret(text: Str, line: Int, loaded: Charts, wants_return: Bool) -> Verdic
   :passed
 }
 
-fn print_advice(stages: [Stage], loaded: Charts) {
-  for line in report.advice_lines(fit.advise(stages, loaded)) { Console.print(line) }
+fn print_advice(stages: [Stage], loaded: Charts, wants_return: Bool) {
+  advice = fit.advise(stages, loaded, wants_return)
+  for line in report.advice_lines(advice) { Console.print(line) }
 }

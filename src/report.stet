@@ -1,6 +1,6 @@
 // The table of legs for a route that has passed, and the advice for one that needs other altitudes.
 import unicode
-import ./fit { Advice }
+import ./fit { Advice, Offer }
 import ./flight { Flight }
 import ./geo { nautical_miles_text }
 import ./leg { Leg }
@@ -47,9 +47,14 @@ fn LegTable.add(edit self, way: Plan, measure: fn(Leg) -> F64) {
 pub fn advice_lines(advice: Advice) -> List<Text> {
   match advice {
     :no_fit(legs) => legs.map(leg => "No fit: leg {leg.from} to {leg.to}")
-    :offers(offers) => offers.flat_map(offer => [
-      "{offer.style.title}: {offer.route}",
-      "  {nautical_miles_text(offer.moved_meters)} NM at another altitude",
-    ])
+    :offers(offers, no_way_back) => offers.flat_map(offer_lines)
+      + no_way_back.map(leg => "No way back: leg {leg.from} to {leg.to}")
   }
+}
+
+fn offer_lines(offer: Offer) -> List<Text> {
+  [
+    "{offer.style.title}: {offer.route}",
+    "  {nautical_miles_text(offer.moved_meters)} NM at another altitude",
+  ]
 }

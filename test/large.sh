@@ -39,6 +39,10 @@ expect_lines 1 err "error:"
 expect_lines 1 err "runs against the one-way segment J1 P149999.X -> P150000.X"
 [ ! -s out ]
 
+expect_exit 1 --fit --return "P0/FL050 J1 P1/FL200 J1 P$count"
+expect_lines 1 out "No way back"
+expect_lines 1 out "No way back: leg P150000.X to P149999.X"
+
 # Each of these hops is warned about its band, and only one has more to say on the way back.
 awk 'BEGIN {
   printf "P125000/FL050"
