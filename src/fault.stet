@@ -1,4 +1,4 @@
-// Which errors a route has earned, as plan's claims state it. None of these rules ever runs.
+// Which errors and warnings a route has earned, as the claims state it. None of these rules runs.
 import ./charts { Charts }
 import ./diagnostic { Diagnostic }
 import ./expand { Stage }
@@ -74,5 +74,29 @@ pub spec fn warns_of(warning: Diagnostic, fault: Fault) -> Bool {
     describes(error, fault)
       and warning.span == error.span
       and warning.message == "direct {error.message}"
+  }
+}
+
+// Whether leg `at` ends strictly inside its hop, at a waypoint with the bare name that ends the
+// hop.
+spec fn ends_at_namesake(stage: Stage, at: Int) -> Bool {
+  written = stage.hop.to.reference
+  written.region is none
+    and 0 <= at < stage.legs.size - 1
+    and stage.legs[at].to.name == written.name
+}
+
+pub spec fn flies_through_namesake(stage: Stage) -> Bool {
+  any at in 0..stage.legs.size { ends_at_namesake(stage, at) }
+}
+
+// Whether the warning points to the name, and gives the waypoint chosen and the first namesake.
+pub spec fn warns_of_namesake(warning: Diagnostic, stage: Stage) -> Bool {
+  opaque
+  warning.span == stage.hop.to.span and any at, leg in stage.legs {
+    (name, chosen) = (stage.hop.to.reference.name, stage.legs[stage.legs.size - 1].to)
+    ends_at_namesake(stage, at)
+      and every earlier in 0..at { not ends_at_namesake(stage, earlier) }
+      and warning.message == "{name} means {chosen}, but the hop flies through {leg.to} first"
   }
 }

@@ -2,7 +2,9 @@
 import ./charts { Charts }
 import ./diagnostic { Diagnostic }
 import ./expand { is_way_back, way_back }
-import ./fault { Fault, describe_each, describes, faults, warns_of }
+import ./fault {
+  Fault, describe_each, describes, faults, flies_through_namesake, warns_of, warns_of_namesake,
+}
 import ./plan { Plan, Refusal, is_safe, uses_one_way, warning_for }
 import ./route { Route }
 import ./segment { Segment }
@@ -59,6 +61,13 @@ pub fn Flight.warnings(self, charts: Charts) -> List<Diagnostic> {
   claim every fault: Fault {
     if @earns(fault, charts) {
       any warning in result { warns_of(warning, fault) }
+    }
+  }
+
+  // A hop never flies past the name that was written in silence.
+  claim every stage in @out.stages {
+    if flies_through_namesake(stage) {
+      any warning in result { warns_of_namesake(warning, stage) }
     }
   }
 

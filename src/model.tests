@@ -21,7 +21,16 @@ data Token { text: Text, start: Int }
 // A route with no table was refused, and its remarks are errors. Otherwise they're warnings.
 data Outcome { table: List<Text> = [], remarks: List<Remark> = [] }
 data Remark { token: Token, message: Text, notes: List<Text> = [] }
-data Flown { from: Point, to: Point, via: Token, cruise: Change, edge: Int? }
+
+// `namesake` is the warning for a leg that comes to the hop's own name too soon.
+data Flown {
+  from: Point,
+  to: Point,
+  via: Token,
+  cruise: Change,
+  edge: Int?,
+  namesake: Remark? = none,
+}
 
 // Ties are common in all but `anywhere`. In `huddle`, distances differ by only a few meters.
 type Layout = equator | date_line | pole | huddle | anywhere
@@ -231,9 +240,18 @@ fn fly(world: World, trip: Trip) -> List<Flown> {
 
     gap = "{via.text} has a gap between {from.id()} and {to.id()}"
     path = world.search(via.text, from, to, -1) else fail Remark { token: via, message: gap }
+    Fix { name, region, token, .. } = trip.fixes[at + 1]
+    first = path.map(step => step.1).filter(point => point.name == name)[0]
+    warning = Remark {
+      token,
+      message: "{name} means {to.id()}, but the hop flies through {first.id()} first",
+      notes: ["add a region to say which you mean"],
+    }
+
     var here = from
     for (index, next) in path {
-      legs.push(Flown { from: here, to: next, via, cruise, edge: index })
+      namesake = if region is none and next == first and first != to { warning } else { none }
+      legs.push(Flown { from: here, to: next, via, cruise, edge: index, namesake })
       here = next
     }
   }
@@ -270,6 +288,7 @@ fn World.objections(self, index: Int, leg: Flown) -> List<Remark> {
 
 // Warnings come in the order that the file first names their airways.
 fn World.warnings(self, leg: Flown) -> List<Remark> {
+  if leg.namesake is some(warning) { return [warning] }
   if leg.edge is not none { return [] }
   var retraced = List<Int>()
   for index, edge in @edges {
@@ -424,7 +443,7 @@ fn model_return(world: World, trip: Trip, edit seen: Map<Text, Int>) -> Outcome 
   }
 
   legs = fly(world, trip)
-  back = legs.reversed().map(leg => Flown { ..leg, from: leg.to, to: leg.from })
+  back = legs.reversed().map(leg => Flown { ..leg, from: leg.to, to: leg.from, namesake: none })
   whole = judge(world, legs + back)
   is_refused = whole.table.is_empty()
   seen.increment(if is_refused { "refused coming back" } else { "passed" })
@@ -477,6 +496,26 @@ test "--return agrees with the model, on plenty of each outcome" with scenarios 
       "new warning",
     ]
     expect kinds.filter(kind => (seen.get(kind) else 0) < 50) == []
+  })
+}
+
+// Few random routes fly through a namesake. This draws again for one that does.
+fn namesake_trip(edit rng: Rng, world: World) -> Trip {
+  for _ in 0..50 {
+    trip = random_trip(edit rng, world)
+    legs = fly(world, trip) catch _ { continue }
+    if legs.any(leg => leg.namesake is not none) { return trip }
+  }
+
+  random_trip(edit rng, world)
+}
+
+test "hops through a namesake agree with the model, and plenty are warned about" with scenarios {
+  set_time_limit(120s)
+  scenarios.run(main.main, autostart: false, () => {
+    var printed = List<Text>()
+    for seed in 0..1000 { printed.push(compare(seed, "", namesake_trip, model)) }
+    expect printed.count(text => text.contains("flies through")) >= 100
   })
 }
 
