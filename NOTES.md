@@ -22,6 +22,8 @@ None.
 10. With `--return`, the way back goes through the very waypoints of the way out, in the opposite
     order, even where a name is shared, and each leg has the altitude that it had going out.
 11. No route passes, and none is offered, with a leg above 99,900 feet.
+12. In a route that passes, I'm always warned if a hop flies through a namesake of the name that
+    ends it, unless I wrote the region.
 
 ## Other rules
 - An altitude changes at its waypoint, so each leg has one altitude, and no climb is checked.

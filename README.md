@@ -52,6 +52,16 @@ the route stops, and you choose by adding a region:
         HOTEL.EH  53.0000  4.0000  60.0 NM
         HOTEL.EB  51.0000  4.0000  60.0 NM
 
+The nearest in a straight line needn't be the first along the airway. So in a route that passes, a
+hop gets one warning if it ends at a name with no region, and has another waypoint of that name
+strictly between its ends. The warning points to the name, and gives the waypoint chosen and the
+first namesake flown through. It comes among the way out's other warnings, in the order flown.
+
+    1:12: warning: Q means Q.F, but the hop flies through Q.N first
+      A/FL240 L1 Q
+                 ^
+      add a region to say which you mean
+
 ## Altitudes that fit
 
 With `--fit`, a route that's refused only for its bands also gets corrected routes to paste back.
@@ -102,7 +112,7 @@ swapped, and keeps its airway or `DCT`, its distance and its altitude. The total
   `No way back: leg CHARL.EG to BRAVO.EG`. A direct hop never gets one, and nor does a route with no
   offer. An offer that comes with no such line passes with `--return` too.
 - The way out's warnings aren't repeated. A direct hop can get a new one, if it comes back against a
-  one-way segment.
+  one-way segment. The way back adds none about namesakes.
 
 ## Files
 

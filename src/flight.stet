@@ -5,7 +5,9 @@ import ./expand { is_way_back, way_back }
 import ./fault {
   Fault, describe_each, describes, faults, flies_through_namesake, warns_of, warns_of_namesake,
 }
-import ./plan { Plan, Refusal, is_safe, uses_one_way, warning_for }
+import ./plan {
+  Plan, Refusal, direct_faults_of, is_safe, namesake_warning, uses_one_way, warning_for,
+}
 import ./route { Route }
 import ./segment { Segment }
 
@@ -56,6 +58,7 @@ pub fn Flight.of(route: Route, charts: Charts, wants_return: Bool) -> Flight {
 pub fn Flight.warnings(self, charts: Charts) -> List<Diagnostic> {
   claim every warning in result {
     any fault: Fault { @earns(fault, charts) and warns_of(warning, fault) }
+      or any stage in @out.stages { warns_of_namesake(warning, stage) }
   }
 
   claim every fault: Fault {
@@ -71,8 +74,7 @@ pub fn Flight.warnings(self, charts: Charts) -> List<Diagnostic> {
     }
   }
 
-  given = @out.direct_faults(charts)
-  warnings = given.map(warning_for)
+  (warnings, given) = warnings_going_out(@out, charts)
   back = @back else return warnings
   added = without_repeats(back.direct_faults(charts), given)
   prove every fault: Fault {
@@ -80,6 +82,35 @@ pub fn Flight.warnings(self, charts: Charts) -> List<Diagnostic> {
   }
 
   warnings + added.map(fault => on_way_back(warning_for(fault)))
+}
+
+// The way out's warnings in the order flown, and the faults of its direct hops.
+fn warnings_going_out(out: Plan, charts: Charts) -> (List<Diagnostic>, List<Fault>) {
+  claim every fault: Fault { result.1.has(fault) == out.earns(fault, charts) }
+  claim every fault in result.1 {
+    any warning in result.0 { warns_of(warning, fault) }
+  }
+
+  claim every warning in result.0 {
+    any fault in result.1 { warns_of(warning, fault) }
+      or any stage in out.stages { warns_of_namesake(warning, stage) }
+  }
+
+  claim every stage in out.stages {
+    if flies_through_namesake(stage) {
+      any warning in result.0 { warns_of_namesake(warning, stage) }
+    }
+  }
+
+  var warnings = List<Diagnostic>(), given = List<Fault>()
+  for stage in out.stages {
+    found = direct_faults_of(stage, charts)
+    warnings.append(found.map(warning_for))
+    given.append(found)
+    if namesake_warning(stage) is some(warning) { warnings.push(warning) }
+  }
+
+  (warnings, given)
 }
 
 spec fn Flight.earns(self, fault: Fault, charts: Charts) -> Bool {

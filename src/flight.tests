@@ -308,3 +308,31 @@ test "the way back adds no warning about a namesake" with scenarios {
     expect ran.stderr.starts_with("2:12: warning") and ran.stderr.count("warning") == 1
   })
 }
+
+test "each hop names just its first namesake, among the other warnings in the order flown"
+    with scenarios {
+  airways_text = """
+    L1 A.X Q.N both FL100 FL400
+    L1 Q.N Q.M both FL100 FL400
+    L1 Q.M Q.F both FL100 FL400
+    L2 Q.F A.X oneway FL100 FL200
+    """
+  with_files(airways_text, () => {
+    write_file("w", "A.X 0 0\nQ.M 1 2\nQ.N 0 3\nQ.F 1 0")
+    ran = run_command("--return -w w -a a A/FL240 L1 Q DCT A L1 Q")
+    expect ran.stderr.lines().filter(line => not line.starts_with(" ")) == [
+      "1:12: warning: Q means Q.F, but the hop flies through Q.N first",
+      "1:3: warning: direct leg Q.F to A.X at FL240 is above the band of segment L2 Q.F -> A.X "
+        + "(FL100 to FL200)",
+      "1:23: warning: Q means Q.F, but the hop flies through Q.N first",
+      "1:14: warning: direct leg A.X to Q.F runs against the one-way segment L2 Q.F -> A.X",
+    ]
+
+    // A namesake where the hop starts isn't between its ends.
+    started = run_command("-w w -a a Q.M/FL150 L1 Q L2 A")
+    expect (started.exit_code, started.stderr) == (0, "")
+
+    refused = run_command("--return -w w -a a A/FL150 L1 Q L2 A")
+    expect refused.exit_code == 1 and not refused.stderr.contains("warning")
+  })
+}

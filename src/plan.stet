@@ -4,14 +4,14 @@ import ./charts { Charts }
 import ./diagnostic { Diagnostic }
 import ./expand { Stage, expand, fly_through, is_way_back, way_back }
 import ./fault {
-  Fault, describe_each, describes, faults, faults_of_leg, faults_of_legs, retraces, warns_of,
-  would_have,
+  Fault, describe_each, describes, faults, faults_of_leg, faults_of_legs, flies_through_namesake,
+  retraces, warns_of, warns_of_namesake, would_have,
 }
 import ./fix { are_meant }
 import ./leg { Leg }
 import ./names { Ident }
 import ./resolve { resolve }
-import ./route { Hop, Route }
+import ./route { Hop, Mention, Route }
 import ./segment { Breach, Segment }
 
 // A route that has passed. Legs are only ever printed from one of these.
@@ -233,14 +233,19 @@ pub fn Plan.direct_faults(self, charts: Charts) -> List<Fault> {
 
   var all_found = List<Fault>()
   for stage in @stages {
-    if stage.hop.via == :direct {
-      found = retracings(stage.hop, stage.legs[0], charts)
-      prove if needs_warning(stage, charts) { found.size > 0 and earns(stage, found[0], charts) }
-      all_found.append(found)
-    }
+    found = direct_faults_of(stage, charts)
+    prove if needs_warning(stage, charts) { found.size > 0 and earns(stage, found[0], charts) }
+    all_found.append(found)
   }
 
   all_found
+}
+
+pub fn direct_faults_of(stage: Stage, charts: Charts) -> List<Fault> {
+  claim every fault: Fault { result.has(fault) == earns(stage, fault, charts) }
+  claim (result.size > 0) == needs_warning(stage, charts)
+
+  if stage.hop.via == :direct { retracings(stage.hop, stage.legs[0], charts) } else { [] }
 }
 
 pub spec fn Plan.earns(self, fault: Fault, charts: Charts) -> Bool {
@@ -299,6 +304,25 @@ pub fn warning_for(fault: Fault) -> Diagnostic {
 
   error = explain(fault)
   Diagnostic { ..error, message: "direct {error.message}" }
+}
+
+// A shared name means the nearest in a straight line, which needn't be the first along the airway.
+pub fn namesake_warning(stage: Stage) -> Diagnostic? {
+  claim (result is not none) == flies_through_namesake(stage)
+  claim if result is some(warning) { warns_of_namesake(warning, stage) }
+
+  Mention { reference, span } = stage.hop.to
+  if reference.region is not none { return none }
+  first = try stage.legs.find_where(leg => leg.to.name == reference.name)
+  last = stage.legs.size - 1
+  if first == last { return none }
+
+  (namesake, chosen) = (stage.legs[first].to, stage.legs[last].to)
+  Diagnostic {
+    span,
+    message: "{reference.name} means {chosen}, but the hop flies through {namesake} first",
+    notes: ["add a region to say which you mean"],
+  }
 }
 
 // A direction is blamed on the airway, and a band on the altitude in force, however far back that

@@ -94,3 +94,16 @@ expect_lines 1 out "Total: 300,000 legs, 9006.1 NM"
 
 expect_exit 0 --return < route
 expect_lines 1 out "Total: 600,000 legs, 18012.2 NM"
+
+# One hop flies through 100,000 namesakes, since the last is the nearest to its start.
+awk 'BEGIN {
+  print "A.X 0 0"
+  for (i = 0; i <= 100000; i++) printf "Q.R%d 0 %.4f\n", i, 60 - i / 2000
+}' > waypoints
+awk 'BEGIN {
+  print "J1 A.X Q.R0 both FL100 FL400"
+  for (i = 1; i <= 100000; i++) printf "J1 Q.R%d Q.R%d both FL100 FL400\n", i - 1, i
+}' > airways
+expect_exit 0 --return "A/FL200 J1 Q"
+expect_lines 1 err "warning:"
+expect_lines 1 err "Q means Q.R100000, but the hop flies through Q.R0 first"
