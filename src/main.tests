@@ -67,6 +67,19 @@ test "a word that's left out is blamed where it's missing, and not further on" w
   })
 }
 
+test "an unknown waypoint is blamed before the bad altitude that it carries" with scenarios {
+  route = "ALPHA/FL240 L9 NOPE/FL24X DCT {each("GOLF", "ECHO")}"
+  stderr = """
+    1:16: error: there's no waypoint NOPE
+      {route}
+                     ^^^^
+
+    """
+  with_samples(() => {
+    expect run_command("-w w -a a {route}") == CommandResult { exit_code: 1, stderr }
+  })
+}
+
 // Each kind of word that a route has. In the sample files, both waypoints are on the airway.
 table Word    | written: Str  | is_waypoint: Bool | is_via: Bool {
   waypoint    | "BRAVO"       | true              | false
