@@ -137,6 +137,55 @@ test "however words are left out, added or swapped, the first that's out of plac
   })
 }
 
+// A part of a route, and what's wrong with it. An altitude's `text` begins with its slash, and any
+// other's with a space.
+data Piece { text: Text, mistake: Text? = none }
+
+const name_pieces: List<Piece> = [
+  Piece { text: " BRAVO" },
+  Piece { text: " NOPE", mistake: "there's no waypoint NOPE" },
+  Piece { text: " BRAVO.ZZ", mistake: "there's no waypoint BRAVO.ZZ" },
+]
+
+const altitude_pieces: List<Piece> = [
+  Piece { text: "/FL240" },
+  Piece { text: "/", mistake: "expected an altitude such as FL240 or 8500FT, but found nothing" },
+  Piece { text: "/X", mistake: "expected an altitude such as FL240 or 8500FT, but found 'X'" },
+  Piece { text: "/FL2400", mistake: "expected an altitude of at most FL999, but found 'FL2400'" },
+]
+
+const via_pieces: List<Piece> = [
+  Piece { text: " DCT" },
+  Piece { text: " J0", mistake: "there's no airway J0" },
+  Piece { text: " L-9", mistake: "expected an airway or DCT, but found 'L-9'" },
+]
+
+test "of several mistakes in a line that breaks the notation, the first is blamed" with scenarios {
+  var lines: List<List<Piece>> = [[]]
+  for choices in [name_pieces, altitude_pieces, via_pieces, name_pieces, altitude_pieces] {
+    lines = lines.flat_map(start => choices.map(piece => start + [piece]))
+  }
+
+  var routes = List<Text>(), expected = List<Text>()
+  for pieces in lines {
+    var route = "", first: Text? = none
+    for piece in pieces + [Piece { text: " L9", mistake: "expected a waypoint after L9" }] {
+      first = first else piece.mistake.map(mistake => "{route.size + 2}: error: {mistake}")
+      route += piece.text
+    }
+
+    routes.push(route)
+    if first is some(error) { expected.push("{routes.size}:{error}") }
+  }
+
+  with_samples(() => {
+    ran = run_command("-w w -a a", input: routes.join("\n"))
+    errors = ran.stderr.lines().filter(line => not line.starts_with(" "))
+    expect ran.exit_code == 1 and errors.size == routes.size
+    for at, error in errors { expect (routes[at], error) == (routes[at], expected[at]) }
+  })
+}
+
 test "a bad file or command line exits with 2" with scenarios {
   with_samples(() => {
     write_file("bad", "\nL9 ALPHA.EG ZULU.EG both FL100 FL200")
