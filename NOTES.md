@@ -34,7 +34,8 @@ None.
   A gap or an unknown airway is blamed on the airway, and an unknown or unsettled name, or a hop
   that goes nowhere, on that waypoint.
 - If a line breaks the notation, the first name up to there that isn't a known waypoint or airway,
-  whichever its place calls for, is blamed. So a missing or extra word is found where it is.
+  whichever its place calls for, is blamed. So a missing or extra word is found where it is. A
+  waypoint comes before the altitude that it carries.
 - Every broken restriction is reported, in the order flown. Any other mistake stops the route at
   once, before its restrictions are checked. A refused route prints no legs.
 - Directions, bands and gaps play no part in choosing among waypoints that share a name.

@@ -39,6 +39,8 @@ every route passed, 1 if one was refused, and 2 for a bad file or command line.
   along an airway, name the airway again: `ALPHA/FL240 L9 CHARL/FL300 L9 ECHO`.
 - An altitude may be at most `FL999`, which is `99900FT`, and leading zeros don't matter. A higher
   one is a mistake in the notation, on any kind of hop, and gets no offer from `--fit`.
+- If a waypoint or its region is unknown, and its altitude is also malformed, empty or too high, the
+  error points to the waypoint, which comes first.
 
 A shared name means the waypoint that's on the airways before and after it. If that leaves several,
 it means the one nearest to the previous waypoint in the line. If they tie, or nothing comes before,

@@ -94,7 +94,7 @@ pub fn first_mistake(line: Str, error: Diagnostic, charts: Charts) -> Diagnostic
 
 fn look_up(token: Token, is_waypoint: Bool, charts: Charts) {
   if is_waypoint {
-    (mention, _) = parse_point(token)
+    mention = parse_mention(token)
     _ = charts.namesakes(mention.reference, mention.span)
   } else if parse_via(token) is :airway(name) {
     _ = charts.airway(name, token.span())
@@ -120,13 +120,16 @@ fn Token.unexpected(self, wanted: Str) -> Diagnostic {
 
 // Reads WAYPOINT or WAYPOINT/ALTITUDE.
 fn parse_point(token: Token) -> (Mention, Cruise?) {
-  (before, after) = token.text.cut('/')
-  name = Token { text: before, start: token.start }
-  reference = Reference.parse(name.text) else fail name.unexpected("a waypoint")
-  mention = Mention { reference, span: name.span() }
-
-  text = after else return (mention, none)
+  mention = parse_mention(token)
+  text = token.text.cut('/').1 else return (mention, none)
   (mention, parse_cruise(Token { text, start: mention.span.end + 1 }))
+}
+
+// Reads just the waypoint, whatever follows its slash.
+fn parse_mention(token: Token) -> Mention {
+  name = Token { text: token.text.cut('/').0, start: token.start }
+  reference = Reference.parse(name.text) else fail name.unexpected("a waypoint")
+  Mention { reference, span: name.span() }
 }
 
 fn parse_cruise(token: Token) -> Cruise {
