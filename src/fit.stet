@@ -90,8 +90,6 @@ spec fn has_one_way(legs: [Flown]) -> Bool {
 proof fn one_way_is_kept(legs: [Flown], again: [Stage]) {
   require are_flown_again(legs, legs_of(again))
   claim uses_one_way(again) == has_one_way(legs)
-
-  prove uses_one_way(again) == has_one_way(legs_of(again))
 }
 
 fn offer(style: Style, legs: [Flown], heights: [Int], charts: Charts) -> Offer {
