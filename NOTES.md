@@ -1,7 +1,9 @@
 # Notes
 
 ## Open questions
-None.
+- Should a run exit with 101 if it refuses a route and standard output can't be written? You gave
+  101 as a limit to describe, and asked for other answers to stay. For now it can still exit with 1,
+  with no word that its output was lost.
 
 ## Rules that must always hold
 1. No route passes if a leg runs against a one-way segment, even a leg that I never spelled out.

@@ -134,6 +134,15 @@ waypoints of the same name apart.
 Segments may come in any order. An airway may have gaps, but it may not fork, loop or join the same
 two waypoints twice.
 
+## Limits
+
+- A direct hop over several segments gets no warning.
+- An offer's direct hops are only warned about once it's pasted back.
+- A file that's cut short inside its last number can't be detected.
+- A piped route that ends with a lone CR waits for an LF or the end of the input.
+- If standard output can't be written, the exit code is 101. But a run that refuses a route can
+  still exit with 1, and a pipe that's closed early, as by `| head`, ends the run with 141.
+
 ## What's proved, and what's only tested
 
 The proofs cover how a route is worked out and judged. Most of the reading that comes before that,
@@ -142,6 +151,7 @@ and the printing that comes after, is only tested.
 Proved, for all files and routes:
 - **Restrictions.** In a route that passes, each leg along an airway is a segment of that airway,
   and neither runs against its direction nor leaves its band.
+- **The ceiling.** No route that passes, and no offer, has a leg above 99,900 feet.
 - **Legs.** They join up, and go through the route's waypoints in order, from the first to the last.
   A hop follows the airway named and never doubles back, and `DCT` is one leg. Each hop has the last
   altitude written before it.
@@ -158,8 +168,11 @@ Proved, for all files and routes:
   flown, and there are no others. The way back only counts if the way out passes. The error blames
   the airway or the altitude in force, and names the leg and the segment.
 - **Warnings.** A direct hop is warned about if it joins the two ends of a segment, and no segment
-  between them would allow it. Each warning names a restriction that such a hop would break. The way
-  back gets its warnings too, except for those that NOTES.md calls repeats.
+  between them would allow it. Each of those warnings names a restriction that such a hop would
+  break. The way back gets them too, except for those that NOTES.md calls repeats. A hop of the way
+  out is warned about if it flies through a namesake of the name that ends it, unless that has a
+  region. The warning points to the name, and gives the waypoint chosen and the first namesake.
+  There are no other warnings.
 - **Offers.** A route qualifies for `--fit` if its way out breaks a band and has no other mistake,
   and never otherwise. It then has an offer, unless some legs allow no level, and then just those
   are named. In an offer, each leg's height is a level that it allows.
@@ -171,6 +184,8 @@ Proved, for all files and routes:
 Each offer is also checked as it's made: its text is read back against the same files, without
 `--return`, and has to pass with the same legs and airways. It's proved that no offer skips this
 check. That the check never fails, which would crash the program, is only tested.
+Given that check, it's proved that an offer made with `--return` passes with `--return` if, and only
+if, no leg was found to have no way back.
 
 Only tested:
 - **Reading.** Splitting text into lines and words, and reading a route's words as names, altitudes
@@ -182,12 +197,14 @@ Only tested:
 - **The table.** That it shows the legs and altitudes that were worked out, both out and back, and
   adds up their distances.
 - **Messages.** That the errors, warnings and candidates which were found all get printed, with the
-  pointer and the line number in the right place. That a warning is given once, and not more often.
+  pointer and the line number in the right place. That a warning is given once, and not more often,
+  and that warnings come in the order flown.
 - **Other errors.** Those for a mistake in the notation, a file, a name or a hop. For a name or a
   hop, it's proved that the error blames the token that NOTES.md gives, but not that it reaches you
   unchanged.
 - **Offers.** Which of the allowed levels each takes, whether there's a steady one, and the distance
   under each. That `--fit` prints them for the routes that qualify, and changes no other output.
+  Which legs get a `No way back` line, their order, and that the lines are printed.
 - **Spelling.** How a waypoint, an altitude, a segment or an offer is written out.
 
 The proofs don't rule out a crash or an endless loop.
@@ -196,5 +213,7 @@ The tests have examples, damaged input, mixed line endings, every wrong order of
 airways and altitudes, every airways file of up to four rows on four waypoints, and a run with
 300,000 waypoints. A plain model also predicts the output and exit code for 15,000 routes in 5,000
 random worlds, which lie on the equator, across the date line, around a pole, meters apart or
-anywhere at all. It predicts what `--fit` adds for 3,600 more, and each of their offers is pasted
-back. It also predicts the answer with `--return` for 4,500 routes.
+anywhere at all. It does so for 3,000 more that are drawn to favor hops through a namesake. It
+predicts what `--fit` adds for 4,800 routes, 1,200 of them near `FL999`, and each of their offers is
+pasted back. It also predicts the answer with `--return` for 4,500 routes, and the advice with both
+options for 1,500, whose offers are pasted back with `--return`.
