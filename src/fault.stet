@@ -1,4 +1,6 @@
-// Which errors and warnings a route has earned, as the claims state it. None of these rules runs.
+// A Fault is a broken restriction, which the program finds and then words as an error or a warning.
+// The spec functions here never run. They say, for claims, which faults a route has and how each
+// is worded.
 import ./charts { Charts }
 import ./diagnostic { Diagnostic }
 import ./expand { Stage }
@@ -60,43 +62,4 @@ pub spec fn describe_each(errors: [Diagnostic], found: [Fault]) -> Bool {
 
 pub spec fn retraces(leg: Leg, segment: Segment, charts: Charts) -> Bool {
   charts.airways.lists(segment) and segment.joins(leg.from, leg.to)
-}
-
-// Whether a direct leg would have this fault on a segment that it retraces.
-pub spec fn would_have(fault: Fault, hop: Hop, leg: Leg, charts: Charts) -> Bool {
-  retraces(leg, fault.segment, charts)
-    and faults_of_leg(hop, Leg { ..leg, segment: fault.segment }).has(fault)
-}
-
-pub spec fn warns_of(warning: Diagnostic, fault: Fault) -> Bool {
-  opaque
-  any error: Diagnostic {
-    describes(error, fault)
-      and warning.span == error.span
-      and warning.message == "direct {error.message}"
-  }
-}
-
-// Whether leg `at` ends strictly inside its hop, at a waypoint with the bare name that ends the
-// hop.
-spec fn ends_at_namesake(stage: Stage, at: Int) -> Bool {
-  written = stage.hop.to.reference
-  written.region is none
-    and 0 <= at < stage.legs.size - 1
-    and stage.legs[at].to.name == written.name
-}
-
-pub spec fn flies_through_namesake(stage: Stage) -> Bool {
-  any at in 0..stage.legs.size { ends_at_namesake(stage, at) }
-}
-
-// Whether the warning points to the name, and gives the waypoint chosen and the first namesake.
-pub spec fn warns_of_namesake(warning: Diagnostic, stage: Stage) -> Bool {
-  opaque
-  warning.span == stage.hop.to.span and any at, leg in stage.legs {
-    (name, chosen) = (stage.hop.to.reference.name, stage.legs[stage.legs.size - 1].to)
-    ends_at_namesake(stage, at)
-      and every earlier in 0..at { not ends_at_namesake(stage, earlier) }
-      and warning.message == "{name} means {chosen}, but the hop flies through {leg.to} first"
-  }
 }

@@ -2,14 +2,10 @@
 import ./charts { Charts }
 import ./diagnostic { Diagnostic }
 import ./expand { is_way_back, way_back }
-import ./fault {
-  Fault, describe_each, describes, faults, flies_through_namesake, warns_of, warns_of_namesake,
-}
-import ./plan {
-  Plan, Refusal, direct_faults_of, is_safe, namesake_warning, uses_one_way, warning_for,
-}
+import ./fault { Fault, describe_each, describes, faults }
+import ./plan { Plan, Refusal, is_safe, uses_one_way }
 import ./route { Route }
-import ./segment { Segment }
+import ./warning_rules { warns_of }
 
 pub type Flight { pub readonly out: Plan, pub readonly back: Plan? }
   claim if @back is some(back) { is_way_back(back.stages, @out.stages) }
@@ -55,101 +51,8 @@ pub fn Flight.of(route: Route, charts: Charts, wants_return: Bool) -> Flight {
   Flight { out, back }
 }
 
-pub fn Flight.warnings(self, charts: Charts) -> List<Diagnostic> {
-  claim every warning in result {
-    any fault: Fault { @earns(fault, charts) and warns_of(warning, fault) }
-      or any stage in @out.stages { warns_of_namesake(warning, stage) }
-  }
-
-  claim every fault: Fault {
-    if @earns(fault, charts) {
-      any warning in result { warns_of(warning, fault) }
-    }
-  }
-
-  // A hop never flies past the name that was written in silence.
-  claim every stage in @out.stages {
-    if flies_through_namesake(stage) {
-      any warning in result { warns_of_namesake(warning, stage) }
-    }
-  }
-
-  (warnings, given) = warnings_going_out(@out, charts)
-  back = @back else return warnings
-  added = without_repeats(back.direct_faults(charts), given)
-  prove every fault: Fault {
-    @earns(fault, charts) == (given.has(fault) or added.has(fault))
-  }
-
-  warnings + added.map(fault => on_way_back(warning_for(fault)))
-}
-
-// The way out's warnings in the order flown, and the faults of its direct hops.
-fn warnings_going_out(out: Plan, charts: Charts) -> (List<Diagnostic>, List<Fault>) {
-  claim every fault: Fault { result.1.has(fault) == out.earns(fault, charts) }
-  claim every fault in result.1 {
-    any warning in result.0 { warns_of(warning, fault) }
-  }
-
-  claim every warning in result.0 {
-    any fault in result.1 { warns_of(warning, fault) }
-      or any stage in out.stages { warns_of_namesake(warning, stage) }
-  }
-
-  claim every stage in out.stages {
-    if flies_through_namesake(stage) {
-      any warning in result.0 { warns_of_namesake(warning, stage) }
-    }
-  }
-
-  var warnings = List<Diagnostic>(), given = List<Fault>()
-  for stage in out.stages {
-    found = direct_faults_of(stage, charts)
-    warnings.append(found.map(warning_for))
-    given.append(found)
-    if namesake_warning(stage) is some(warning) { warnings.push(warning) }
-  }
-
-  (warnings, given)
-}
-
-spec fn Flight.earns(self, fault: Fault, charts: Charts) -> Bool {
-  if @out.earns(fault, charts) { return true }
-  @back is some(back) and back.earns(fault, charts) and every given: Fault {
-    if @out.earns(given, charts) { not repeats(fault, given) }
-  }
-}
-
-// The rule in the notes' words. It's deliberately separate from Concern, which it checks.
-spec fn repeats(fault: Fault, given: Fault) -> Bool {
-  fault.segment == given.segment
-    and if fault.breach == :wrong_way {
-      given.breach == :wrong_way
-    } else {
-      given.breach != :wrong_way
-        and fault.hop.cruise.altitude.feet == given.hop.cruise.altitude.feet
-    }
-}
-
-fn without_repeats(found: [Fault], given: [Fault]) -> List<Fault> {
-  claim every fault: Fault {
-    result.has(fault) == (found.has(fault) and every other in given { not repeats(fault, other) })
-  }
-
-  raised = Set.of(given.map(concern_of))
-  found.filter(fault => not raised.has(concern_of(fault)))
-}
-
-// What a warning tells the dispatcher, whichever hop it's about. A direction has no height.
-data Concern { segment: Segment, feet: Int? }
-
-fn concern_of(fault: Fault) -> Concern {
-  feet = fault.hop.cruise.altitude.feet
-  Concern { segment: fault.segment, feet: if fault.breach == :wrong_way { none } else { feet } }
-}
-
 // The route that a message points into shows only the way out.
-fn on_way_back(remark: Diagnostic) -> Diagnostic {
+pub fn on_way_back(remark: Diagnostic) -> Diagnostic {
   claim every fault: Fault { warns_of(result, fault) == warns_of(remark, fault) }
   claim every fault: Fault { describes(result, fault) == describes(remark, fault) }
 

@@ -12,6 +12,7 @@ import ./plan { Refusal }
 import ./report
 import ./route { Route }
 import ./rows { BadRow }
+import ./warnings { warnings_for }
 import ./waypoints { Waypoints }
 
 const route_refused: u8 = 1
@@ -151,7 +152,9 @@ fn interpret(text: Str, line: Int, loaded: Charts, wants_return: Bool) -> Verdic
     return :refused(out_of_band)
   }
 
-  for warning in passed.warnings(loaded) { io.print_error(warning.render("warning", text, line)) }
+  for warning in warnings_for(passed, loaded) {
+    io.print_error(warning.render("warning", text, line))
+  }
 
   Console.print(report.leg_table(passed, loaded.waypoints))
   :passed

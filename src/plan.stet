@@ -3,15 +3,12 @@ import ./airways { carried_row_is_unique }
 import ./charts { Charts }
 import ./diagnostic { Diagnostic }
 import ./expand { Stage, expand, fly_through, is_way_back, way_back }
-import ./fault {
-  Fault, describe_each, describes, faults, faults_of_leg, faults_of_legs, flies_through_namesake,
-  retraces, warns_of, warns_of_namesake, would_have,
-}
+import ./fault { Fault, describe_each, describes, faults, faults_of_leg, faults_of_legs, retraces }
 import ./fix { are_meant }
 import ./leg { Leg }
 import ./names { Ident }
 import ./resolve { resolve }
-import ./route { Hop, Mention, Route }
+import ./route { Hop, Route }
 import ./segment { Breach, Segment }
 
 // A route that has passed. Legs are only ever printed from one of these.
@@ -27,7 +24,7 @@ pub spec fn is_permitted(stage: Stage) -> Bool {
   every leg in stage.legs { obeys_segment(leg, stage.hop.cruise.altitude.feet) }
 }
 
-spec fn obeys_segment(leg: Leg, feet: Int) -> Bool {
+pub spec fn obeys_segment(leg: Leg, feet: Int) -> Bool {
   segment = leg.segment else return true
   (segment.direction == :two_way or leg.from == segment.from)
     and segment.band.lowest.feet <= feet <= segment.band.highest.feet
@@ -211,7 +208,7 @@ fn leg_violations(hop: Hop, leg: Leg) -> List<Diagnostic> {
   leg_faults(hop, leg).map(explain)
 }
 
-fn leg_faults(hop: Hop, leg: Leg) -> List<Fault> {
+pub fn leg_faults(hop: Hop, leg: Leg) -> List<Fault> {
   claim result == faults_of_leg(hop, leg)
 
   segment = leg.segment else return []
@@ -219,115 +216,9 @@ fn leg_faults(hop: Hop, leg: Leg) -> List<Fault> {
     .map(breach => Fault { hop, leg, segment, breach })
 }
 
-// A direct hop isn't bound by any airway. But if it retraces segments, and none of them would allow
-// it, the dispatcher should know.
-pub fn Plan.direct_faults(self, charts: Charts) -> List<Fault> {
-  claim every fault: Fault { result.has(fault) == @earns(fault, charts) }
-
-  // A direct hop that its segments would all refuse never passes in silence.
-  claim every stage in @stages {
-    if needs_warning(stage, charts) {
-      any fault in result { earns(stage, fault, charts) }
-    }
-  }
-
-  var all_found = List<Fault>()
-  for stage in @stages {
-    found = direct_faults_of(stage, charts)
-    prove if needs_warning(stage, charts) { found.size > 0 and earns(stage, found[0], charts) }
-    all_found.append(found)
-  }
-
-  all_found
-}
-
-pub fn direct_faults_of(stage: Stage, charts: Charts) -> List<Fault> {
-  claim every fault: Fault { result.has(fault) == earns(stage, fault, charts) }
-  claim (result.size > 0) == needs_warning(stage, charts)
-
-  if stage.hop.via == :direct { retracings(stage.hop, stage.legs[0], charts) } else { [] }
-}
-
-pub spec fn Plan.earns(self, fault: Fault, charts: Charts) -> Bool {
-  any stage in @stages { earns(stage, fault, charts) }
-}
-
-spec fn needs_warning(stage: Stage, charts: Charts) -> Bool {
-  stage.hop.via == :direct and stage.legs.first() is some(leg) and is_barred(stage.hop, leg, charts)
-}
-
-spec fn earns(stage: Stage, fault: Fault, charts: Charts) -> Bool {
-  needs_warning(stage, charts) and would_have(fault, stage.hop, stage.legs[0], charts)
-}
-
-// Whether the leg retraces some segment, and none of those would allow it.
-spec fn is_barred(hop: Hop, leg: Leg, charts: Charts) -> Bool {
-  any segment: Segment { retraces(leg, segment, charts) } and every segment: Segment {
-    if retraces(leg, segment, charts) {
-      not obeys_segment(Leg { ..leg, segment }, hop.cruise.altitude.feet)
-    }
-  }
-}
-
-fn retracings(hop: Hop, leg: Leg, charts: Charts) -> List<Fault> {
-  claim every fault: Fault {
-    result.has(fault) == (is_barred(hop, leg, charts) and would_have(fault, hop, leg, charts))
-  }
-
-  claim (result.size > 0) == is_barred(hop, leg, charts)
-
-  var found = List<Fault>()
-  retraced = charts.airways.segments_joining(leg.from, leg.to)
-  for at, segment in retraced {
-    // Each segment so far has objected. Without this, the proof takes a long search.
-    invariant (found.size > 0) == (at > 0) and every earlier in retraced[..at] {
-      not obeys_segment(Leg { ..leg, segment: earlier }, hop.cruise.altitude.feet)
-    }
-
-    invariant every fault: Fault {
-      found.has(fault)
-        == (retraced[..at].has(fault.segment) and would_have(fault, hop, leg, charts))
-    }
-
-    objections = leg_faults(hop, Leg { ..leg, segment })
-    if objections.is_empty() { return [] }
-    found.append(objections)
-  }
-
-  // The first segment shows that the leg retraces one.
-  prove retraced.size == 0 or retraces(leg, retraced[0], charts)
-  found
-}
-
-pub fn warning_for(fault: Fault) -> Diagnostic {
-  claim warns_of(result, fault)
-
-  error = explain(fault)
-  Diagnostic { ..error, message: "direct {error.message}" }
-}
-
-// A shared name means the nearest in a straight line, which needn't be the first along the airway.
-pub fn namesake_warning(stage: Stage) -> Diagnostic? {
-  claim (result is not none) == flies_through_namesake(stage)
-  claim if result is some(warning) { warns_of_namesake(warning, stage) }
-
-  Mention { reference, span } = stage.hop.to
-  if reference.region is not none { return none }
-  first = try stage.legs.find_where(leg => leg.to.name == reference.name)
-  last = stage.legs.size - 1
-  if first == last { return none }
-
-  (namesake, chosen) = (stage.legs[first].to, stage.legs[last].to)
-  Diagnostic {
-    span,
-    message: "{reference.name} means {chosen}, but the hop flies through {namesake} first",
-    notes: ["add a region to say which you mean"],
-  }
-}
-
 // A direction is blamed on the airway, and a band on the altitude in force, however far back that
 // was written.
-fn explain(fault: Fault) -> Diagnostic {
+pub fn explain(fault: Fault) -> Diagnostic {
   claim describes(result, fault)
 
   Fault { hop, leg, segment, breach } = fault

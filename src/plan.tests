@@ -51,19 +51,3 @@ test "every breach is reported, in the order flown" {
 }
 
 test "a direct hop has no restrictions" { expect errors_in("C/FL010 DCT B").is_empty() }
-
-fn warnings_in(line: Str) -> List<Text> {
-  known = read_charts(waypoints_text, airways_text)
-  Plan.of(Route.parse(line), known)
-    .direct_faults(known)
-    .map(fault => blame(line, warning_for(fault)))
-}
-
-test "a direct hop gets a warning if no segment that it retraces would allow it" {
-  expect warnings_in("B/FL010 DCT A") == [
-    "FL010@2: direct leg B.X to A.X at FL010 is below the band of segment J1 A.X <-> B.X "
-      + "(FL050 to FL400)",
-  ]
-  expect warnings_in("C/FL150 DCT B").size == 2
-  expect warnings_in(each("C/FL300 DCT B", "B/FL150 DCT C", "D/FL010 DCT A")).is_empty()
-}
