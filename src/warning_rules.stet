@@ -65,6 +65,13 @@ pub spec fn warns_of(warning: Diagnostic, fault: Fault) -> Bool {
   }
 }
 
+// Whether one of the warnings is about the fault, or about another that the fault repeats.
+pub spec fn is_covered(fault: Fault, warnings: [Diagnostic]) -> Bool {
+  any told: Fault {
+    (told == fault or repeats(fault, told)) and any warning in warnings { warns_of(warning, told) }
+  }
+}
+
 // Whether leg `at` ends strictly inside its hop, at a waypoint with the bare name that ends the
 // hop.
 spec fn ends_at_namesake(stage: Stage, at: Int) -> Bool {
@@ -72,6 +79,10 @@ spec fn ends_at_namesake(stage: Stage, at: Int) -> Bool {
   written.region is none
     and 0 <= at < stage.legs.size - 1
     and stage.legs[at].to.name == written.name
+}
+
+pub spec fn is_first_namesake(stage: Stage, at: Int) -> Bool {
+  ends_at_namesake(stage, at) and every earlier in 0..at { not ends_at_namesake(stage, earlier) }
 }
 
 pub spec fn flies_through_namesake(stage: Stage) -> Bool {
@@ -83,8 +94,7 @@ pub spec fn warns_of_namesake(warning: Diagnostic, stage: Stage) -> Bool {
   opaque
   warning.span == stage.hop.to.span and any at, leg in stage.legs {
     (name, chosen) = (stage.hop.to.reference.name, stage.legs[stage.legs.size - 1].to)
-    ends_at_namesake(stage, at)
-      and every earlier in 0..at { not ends_at_namesake(stage, earlier) }
+    is_first_namesake(stage, at)
       and warning.message == "{name} means {chosen}, but the hop flies through {leg.to} first"
   }
 }
