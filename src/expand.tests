@@ -10,9 +10,9 @@ const airways_text = """
   """
 
 fn expanded(line: Str) -> Text {
-  known = read_charts("A.X 0 0\nB.X 0 1\nC.X 0 2\nD.X 0 3\nE.X 0 4\nE.Y 9 9", airways_text)
+  charts = read_charts("A.X 0 0\nB.X 0 1\nC.X 0 2\nD.X 0 3\nE.X 0 4\nE.Y 9 9", airways_text)
   parsed = Route.parse(line)
-  stages = expand(parsed.hops, resolve(parsed, known), known) catch e { return blame(line, e) }
+  stages = expand(parsed.hops, resolve(parsed, charts), charts) catch e { return blame(line, e) }
   stages.map(stage => stage.legs.map(leg => leg.from.name + leg.to.name).join(" ")).join(", ")
 }
 

@@ -24,14 +24,14 @@ data Options {
   waypoints: cli.File,  // rows of NAME.REGION LATITUDE LONGITUDE
   airways: cli.File,    // rows of AIRWAY FROM TO oneway|both LOWEST HIGHEST
   fit: Bool,            // if a route breaks only bands, offer it at altitudes that fit
-  round_trip: Bool,     // check and show the way back too, along the same legs
+  wants_return: Bool,   // check and show the way back too, along the same legs
   route: List<Text>,    // with none, each line of standard input is a route
 }
 
 Options is cli.Cli {
   waypoints as "-w --waypoints",
   airways as "-a --airways",
-  round_trip as "--return",
+  wants_return as "--return",
   route as "ROUTE"
 }
 
@@ -64,23 +64,17 @@ fn run(options: Options) -> Bool {
     interpret called and result == not (interpret returned :refused(_))
   }
 
-  claim before Flight.of(_, _, wants_return) { wants_return == options.round_trip }
-  claim before fit.advise(_, _, wants_return) { wants_return == options.round_trip }
+  claim before Flight.of(_, _, wants_return) { wants_return == options.wants_return }
+  claim before fit.advise(_, _, wants_return) { wants_return == options.wants_return }
 
   known = load(options.waypoints, text => Waypoints.parse(text))
-  loaded = Charts {
+  charts = Charts {
     waypoints: known,
     airways: load(options.airways, text => Airways.parse(text, known)),
   }
 
-  if options.route.is_empty() { return interpret_input(loaded, options) }
-  :refused(out_of_band) =
-    interpret(options.route.join(" "), 1, loaded, options.round_trip) else return true
-  if options.fit and out_of_band is some(stages) {
-    print_advice(stages, loaded, options.round_trip)
-  }
-
-  false
+  if options.route.is_empty() { return answer_input(charts, options) }
+  answer(options.route.join(" "), 1, charts, options)
 }
 
 // Bytes that aren't UTF-8 do no harm in a comment, and `parse` refuses them anywhere else.
@@ -92,7 +86,7 @@ fn load<T: Owned>(file: cli.File, parse: fn(Str) -> T fails BadRow) -> T {
 }
 
 // Answers each line of standard input as it arrives, and returns whether every route passed.
-fn interpret_input(loaded: Charts, options: Options) -> Bool {
+fn answer_input(charts: Charts, options: Options) -> Bool {
   claim if succeeds {
     interpret called and result == not (interpret returned :refused(_))
   }
@@ -114,14 +108,7 @@ fn interpret_input(loaded: Charts, options: Options) -> Bool {
       if has_route and not is_typed { Console.print("") }
       if not is_typed { Console.print("Line {line}: {shown_route(text)}") }
       has_route = true
-      if interpret(text, line, loaded, options.round_trip) is :refused(out_of_band) {
-        Console.print("Refused")
-        if options.fit and out_of_band is some(stages) {
-          print_advice(stages, loaded, options.round_trip)
-        }
-
-        all_passed = false
-      }
+      if not answer(text, line, charts, options) { all_passed = false }
     }
   }) catch e {
     fail BadInput { message: "{e.unquoted()}" }
@@ -134,17 +121,31 @@ fn interpret_input(loaded: Charts, options: Options) -> Bool {
 
 fn shown_route(text: Str) -> Text { printf.replace_control_chars(text.words().list().join(" ")) }
 
-// Prints the route's legs or its errors.
-fn interpret(text: Str, line: Int, loaded: Charts, wants_return: Bool) -> Verdict {
+// Prints the whole answer to one route, and returns whether it passed.
+fn answer(text: Str, line: Int, charts: Charts, options: Options) -> Bool {
+  :refused(out_of_band) = interpret(text, line, charts, options.wants_return) else return true
+
+  // On standard input there may be several routes, so the output says which were refused.
+  if options.route.is_empty() { Console.print("Refused") }
+  if options.fit and out_of_band is some(stages) {
+    advice = fit.advise(stages, charts, options.wants_return)
+    for advice_line in report.advice_lines(advice) { Console.print(advice_line) }
+  }
+
+  false
+}
+
+// Prints the route's legs and warnings, or its errors.
+fn interpret(text: Str, line: Int, charts: Charts, wants_return: Bool) -> Verdict {
   claim Route.parse called and (Flight.of called) == (Route.parse returned _)
   claim (result is :passed) == (Flight.of returned _)
   claim before Flight.of(planned, _, _) { Route.parse(text) returns parsed and parsed == planned }
   claim (result is :passed) == (report.leg_table called)
   claim result is :passed or Console.print never called
 
-  passed = Flight.of(Route.parse(text), loaded, wants_return) catch e {
+  passed = Flight.of(Route.parse(text), charts, wants_return) catch e {
     Refusal { errors, out_of_band } = match take e {
-      Diagnostic(error) => Refusal { errors: [route.first_mistake(text, error, loaded)] }
+      Diagnostic(error) => Refusal { errors: [route.first_mistake(text, error, charts)] }
       Refusal(refusal) => refusal
     }
 
@@ -152,15 +153,10 @@ fn interpret(text: Str, line: Int, loaded: Charts, wants_return: Bool) -> Verdic
     return :refused(out_of_band)
   }
 
-  for warning in warnings_for(passed, loaded) {
+  for warning in warnings_for(passed, charts) {
     io.print_error(warning.render("warning", text, line))
   }
 
-  Console.print(report.leg_table(passed, loaded.waypoints))
+  Console.print(report.leg_table(passed, charts.waypoints))
   :passed
-}
-
-fn print_advice(stages: [Stage], loaded: Charts, wants_return: Bool) {
-  advice = fit.advise(stages, loaded, wants_return)
-  for line in report.advice_lines(advice) { Console.print(line) }
 }

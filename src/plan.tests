@@ -11,9 +11,9 @@ const airways_text = """
   """
 
 fn errors_in(line: Str) -> List<Text> {
-  known = read_charts(waypoints_text, airways_text)
+  charts = read_charts(waypoints_text, airways_text)
   parsed = Route.parse(line)
-  _ = Plan.of(parsed, known) catch e { return e.errors.map(error => blame(line, error)) }
+  _ = Plan.of(parsed, charts) catch e { return e.errors.map(error => blame(line, error)) }
   []
 }
 

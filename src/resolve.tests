@@ -24,8 +24,8 @@ const airways_text = """
   """
 
 fn resolved(line: Str) -> Text {
-  known = read_charts(waypoints_text, airways_text)
-  points = resolve(Route.parse(line), known) catch e {
+  charts = read_charts(waypoints_text, airways_text)
+  points = resolve(Route.parse(line), charts) catch e {
     return ([blame(line, e)] + e.notes).join("\n")
   }
 
