@@ -7,34 +7,40 @@ pub const altitude_examples = "FL240 or 8500FT"
 // The highest that a route may fly. A band may reach higher.
 pub const ceiling = Altitude { feet: 99_900, is_flight_level: true }
 
+// The ceiling, as claims state it. The number is deliberately written out again, so that a slip in
+// `ceiling` can't change both the code and the claims that check it.
+pub spec fn obeys_ceiling(feet: Int) -> Bool { feet <= 99_900 }
+
 // It remembers its unit, so that it's shown as it was written.
 pub data Altitude { feet: Int, is_flight_level: Bool }
 
-pub fn Altitude.parse(word: Str) -> Altitude? {
-  claim if result is some(altitude) {
-    if altitude.is_flight_level {
+// A word is `too_large` if it's written as an altitude, but its feet don't fit an Int.
+pub type BadAltitude = malformed | too_large
+
+pub fn Altitude.parse(word: Str) -> Altitude {
+  claim if succeeds {
+    if result.is_flight_level {
       word.upper_ascii().strip_prefix("FL")?.parse_digits(10) is some(level)
-        and altitude.feet == level * 100
+        and result.feet == level * 100
     } else {
-      word.upper_ascii().strip_suffix("FT")?.parse_digits(10) == altitude.feet
+      word.upper_ascii().strip_suffix("FT")?.parse_digits(10) == result.feet
     }
   }
 
   upper = word.upper_ascii()
   if upper.strip_prefix("FL") is some(digits) {
-    level = try digits.parse_digits(10)
-    return Altitude { feet: try level.checked_mul(feet_per_flight_level), is_flight_level: true }
+    feet = parse_number(digits).checked_mul(feet_per_flight_level) else fail BadAltitude.too_large
+    return Altitude { feet, is_flight_level: true }
   }
 
-  digits = try upper.strip_suffix("FT")
-  Altitude { feet: try digits.parse_digits(10), is_flight_level: false }
+  digits = upper.strip_suffix("FT") else fail BadAltitude.malformed
+  Altitude { feet: parse_number(digits), is_flight_level: false }
 }
 
-// Whether it's written as an altitude, even if its number is too large for Altitude.parse.
-pub fn is_altitude(word: Str) -> Bool {
-  upper = word.upper_ascii()
-  digits = upper.strip_prefix("FL") else upper.strip_suffix("FT") else return false
-  digits.bytes.parse_size_clamped() is not none
+fn parse_number(digits: Str) -> Int {
+  if digits.parse_digits(10) is some(number) { return number }
+  is_number = not digits.is_empty() and digits.bytes.all(c => c.is_digit())
+  fail if is_number { BadAltitude.too_large } else { BadAltitude.malformed }
 }
 
 pub Altitude is Shown {

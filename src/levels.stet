@@ -1,5 +1,5 @@
 // Chooses the heights at which a route's legs would fit their bands. All heights are in feet.
-import ./altitude { ceiling }
+import ./altitude { ceiling, obeys_ceiling }
 import ./expand { Stage }
 import ./geo { meters_per_nautical_mile }
 import ./leg { Leg }
@@ -31,7 +31,7 @@ pub fn Flown.meters(self, known: Waypoints) -> F64 { known.meters_between(@leg.f
 // The rule in the ticket's words. It's deliberately separate from Limits, which it checks.
 pub spec fn Flown.allows(self, feet: Int) -> Bool {
   (feet - @hop.cruise.altitude.feet) % 2000 == 0
-    and feet <= 99_900
+    and obeys_ceiling(feet)
     and if @leg.segment is some(segment) {
       segment.band.lowest.feet <= feet <= segment.band.highest.feet
     }
@@ -75,7 +75,7 @@ fn Flown.limits(self) -> Limits {
 fn Limits.allow(self, feet: Int) -> Bool { @lowest <= feet <= @highest }
 
 spec fn Limits.are_within(self, flown: Flown) -> Bool {
-  @highest <= 99_900
+  obeys_ceiling(@highest)
     and if flown.leg.segment is some(segment) {
       segment.band.lowest.feet <= @lowest and @highest <= segment.band.highest.feet
     }

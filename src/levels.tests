@@ -16,7 +16,8 @@ test nearest {
   3000, 0, 999           => none
 }
 
-test "the highest altitudes that can be written don't overflow" {
+// A route stops at the ceiling, but a band doesn't, and this arithmetic relies on neither.
+test "heights as large as an Int can hold don't overflow" {
   top = Int.max_value()
   expect nearest(top, 0, 2000) == 1807
   expect nearest(1807, top, top) == top

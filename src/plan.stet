@@ -1,5 +1,6 @@
 // Checks every leg of a route against its segment's restrictions.
 import ./airways { carried_row_is_unique }
+import ./altitude { obeys_ceiling }
 import ./charts { Charts }
 import ./diagnostic { Diagnostic }
 import ./expand { Stage, expand, fly_through, is_way_back, way_back }
@@ -14,7 +15,7 @@ import ./segment { Breach, Segment }
 // A route that has passed. Legs are only ever printed from one of these.
 pub type Plan { pub readonly stages: List<Stage> }
   claim every stage in @stages { is_permitted(stage) }
-  claim every stage in @stages { stage.hop.cruise.altitude.feet <= 99_900 }
+  claim every stage in @stages { obeys_ceiling(stage.hop.cruise.altitude.feet) }
 
 // `out_of_band` has the route's stages if it's refused only for its bands.
 pub data Refusal { errors: List<Diagnostic>, out_of_band: List<Stage>? = none }

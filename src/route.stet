@@ -1,5 +1,5 @@
 // The route notation, whose grammar is in README.md.
-import ./altitude { Altitude, altitude_examples, ceiling, is_altitude }
+import ./altitude { Altitude, altitude_examples, ceiling, obeys_ceiling }
 import ./charts { Charts }
 import ./diagnostic { Diagnostic, Span }
 import ./names { Reference }
@@ -133,15 +133,20 @@ fn parse_mention(token: Token) -> Mention {
 }
 
 fn parse_cruise(token: Token) -> Cruise {
-  claim succeeds == (Altitude.parse(token.text) is some(written) and written.feet <= 99_900)
+  claim succeeds == (Altitude.parse(token.text) returns written and obeys_ceiling(written.feet))
 
-  if Altitude.parse(token.text) is some(altitude) and altitude.feet <= ceiling.feet {
-    return Cruise { altitude, span: token.span() }
+  altitude = Altitude.parse(token.text) catch e {
+    fail match e {
+      :malformed => token.unexpected("an altitude such as {altitude_examples}")
+      :too_large => token.above_ceiling()
+    }
   }
 
-  if is_altitude(token.text) { fail token.unexpected("an altitude of at most {ceiling}") }
-  fail token.unexpected("an altitude such as {altitude_examples}")
+  if altitude.feet > ceiling.feet { fail token.above_ceiling() }
+  Cruise { altitude, span: token.span() }
 }
+
+fn Token.above_ceiling(self) -> Diagnostic { @unexpected("an altitude of at most {ceiling}") }
 
 fn parse_via(token: Token) -> Via {
   if token.text.upper_ascii() == names.direct { return :direct }

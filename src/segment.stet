@@ -26,8 +26,10 @@ pub fn Segment.parse(row: Row, known: Waypoints) -> Segment {
       and Ident.parse(start) == result.from
       and Ident.parse(end) == result.to
       and way.lower_ascii() == (if result.direction == :two_way { "both" } else { "oneway" })
-      and Altitude.parse(low) == result.band.lowest
-      and Altitude.parse(high) == result.band.highest
+      and Altitude.parse(low) returns lowest
+      and lowest == result.band.lowest
+      and Altitude.parse(high) returns highest
+      and highest == result.band.highest
       and result.line == row.line
   }
 
@@ -64,8 +66,9 @@ fn parse_end(row: Row, word: Str, known: Waypoints) -> Ident {
 }
 
 fn parse_limit(row: Row, word: Str) -> Altitude {
-  Altitude.parse(word)
-    else fail row.problem("expected an altitude such as {altitude_examples}, but found '{word}'")
+  Altitude.parse(word) catch _ {
+    fail row.problem("expected an altitude such as {altitude_examples}, but found '{word}'")
+  }
 }
 
 // Whether these are the segment's two ends, in either order.
