@@ -12,7 +12,7 @@ pub fn Charts.airway(self, name: Str, span: Span) -> read Airway {
 }
 
 // Finds every waypoint that a route could mean by the name at `span`.
-pub fn Charts.namesakes(self, reference: Reference, span: Span) -> List<Ident> {
+pub fn Charts.matching_waypoints(self, reference: Reference, span: Span) -> List<Ident> {
   found = @waypoints.matching(reference)
   if found.is_empty() { fail span.problem("there's no waypoint {reference}") }
   found

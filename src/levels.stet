@@ -28,7 +28,7 @@ pub fn Flown.written_feet(self) -> Int { @hop.cruise.altitude.feet }
 
 pub fn Flown.meters(self, known: Waypoints) -> F64 { known.meters_between(@leg.from, @leg.to) }
 
-// The rule in the ticket's words. It's deliberately separate from Limits, which it checks.
+// The rule as README.md gives it. It's deliberately separate from Limits, which it checks.
 pub spec fn Flown.allows(self, feet: Int) -> Bool {
   (feet - @hop.cruise.altitude.feet) % 2000 == 0
     and obeys_ceiling(feet)

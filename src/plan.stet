@@ -5,8 +5,8 @@ import ./charts { Charts }
 import ./diagnostic { Diagnostic }
 import ./expand { Stage, expand, fly_through, is_way_back, way_back }
 import ./fault { Fault, describe_each, describes, faults, faults_of_leg, faults_of_legs, retraces }
-import ./fix { are_meant }
 import ./leg { Leg }
+import ./name_rules { are_meant }
 import ./names { Ident }
 import ./resolve { resolve }
 import ./route { Hop, Route }
@@ -20,7 +20,7 @@ pub type Plan { pub readonly stages: List<Stage> }
 // `out_of_band` has the route's stages if it's refused only for its bands.
 pub data Refusal { errors: List<Diagnostic>, out_of_band: List<Stage>? = none }
 
-// The rule in the spec's words. It's deliberately separate from Segment.breaches, which it checks.
+// The rule as SPEC.md gives it. It's deliberately separate from Segment.breaches, which it checks.
 pub spec fn is_permitted(stage: Stage) -> Bool {
   every leg in stage.legs { obeys_segment(leg, stage.hop.cruise.altitude.feet) }
 }

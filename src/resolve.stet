@@ -3,8 +3,8 @@
 import unicode
 import ./charts { Charts }
 import ./diagnostic { Diagnostic, Span }
-import ./fix { Fix, are_meant, fix_at, is_blamed, is_nearer, is_on, is_unknown }
 import ./geo { nautical_miles_text }
+import ./name_rules { Fix, are_meant, fix_at, is_blamed, is_nearer, is_on, is_unknown }
 import ./names { Ident, are_distinct }
 import ./route { Hop, Mention, Route }
 import ./waypoints { Waypoints }
@@ -84,7 +84,7 @@ fn candidates(fix: Fix, charts: Charts) -> List<Ident> {
   claim if fails error { is_blamed(error.span, fix, charts) }
 
   Fix { mention, arriving, leaving } = fix
-  var found = charts.namesakes(mention.reference, mention.span)
+  var found = charts.matching_waypoints(mention.reference, mention.span)
 
   // When a waypoint and an airway don't meet, whichever is written second is blamed.
   if arriving is some(hop) { found = on_airway(found, hop, mention.span, charts) }

@@ -95,7 +95,7 @@ pub fn first_mistake(line: Str, error: Diagnostic, charts: Charts) -> Diagnostic
 fn look_up(token: Token, is_waypoint: Bool, charts: Charts) {
   if is_waypoint {
     mention = parse_mention(token)
-    _ = charts.namesakes(mention.reference, mention.span)
+    _ = charts.matching_waypoints(mention.reference, mention.span)
   } else if parse_via(token) is :airway(name) {
     _ = charts.airway(name, token.span())
   }

@@ -11,11 +11,10 @@ pub type Waypoints {
 }
   // by_name has each waypoint once, under its own name, and has nothing else.
   claim every ident, _ in @by_ident {
-    @by_name.get(ident.name) is some(namesakes) and namesakes.has(ident)
+    @by_name.get(ident.name) is some(idents) and idents.has(ident)
   }
-  claim every name, namesakes in @by_name {
-    are_distinct(namesakes)
-      and every ident in namesakes { ident.name == name and @by_ident.has(ident) }
+  claim every name, idents in @by_name {
+    are_distinct(idents) and every ident in idents { ident.name == name and @by_ident.has(ident) }
   }
 
 pub fn Waypoints.parse(text: Str) -> Waypoints {
@@ -115,7 +114,7 @@ pub fn Waypoints.matching(self, reference: Reference) -> List<Ident> {
 
 // Names the waypoint, with its region just if its name is shared.
 pub fn Waypoints.reference_to(self, ident: Ident) -> Reference {
-  is_shared = @by_name.get(ident.name) is some(namesakes) and namesakes.size > 1
+  is_shared = @by_name.get(ident.name) is some(idents) and idents.size > 1
   Reference { name: ident.name, region: if is_shared { ident.region } else { none } }
 }
 

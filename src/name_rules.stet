@@ -1,11 +1,12 @@
-// What a name in a route means, as resolve's claims state it. None of these rules ever runs.
+// What a name in a route means, as resolve's claims state it. The spec functions here never run,
+// though resolve does use Fix.
 import ./charts { Charts }
 import ./diagnostic { Span }
 import ./names { Ident }
 import ./route { Hop, Mention, Route }
 import ./waypoints { Waypoints }
 
-// A name in a route, with the hops on either side of it.
+// A name in a route, with the hops on either side of it. Pilots call such a position a fix.
 pub data Fix { mention: Mention, arriving: Hop?, leaving: Hop? }
 
 // Fix 0 is the route's first waypoint, and fix `at` ends hop `at - 1`.
