@@ -1,18 +1,6 @@
 // These tests run the real main with --fit, on waypoints that are 60 NM to a degree apart.
 import server/scenarios { CommandResult, run_command }
-import ./helpers { read_charts }
-import ./main
-
-const waypoints_text = """
-  ALPHA.EG 0 0
-  BRAVO.EG 0 1
-  CHARL.EG 0 2
-  DELTA.LF 0 3
-  ECHO.LF 0 4
-  FOXTR.LF 0 6
-  GOLF.LF 0 7
-  DELTA.EG 1 2
-  """
+import ./helpers { equator_waypoints, first_lines, read_charts, with_files }
 
 const one_way_airways = """
   L9 ALPHA.EG BRAVO.EG both 3000FT FL460
@@ -23,25 +11,16 @@ const one_way_airways = """
 
 // Lays L9 from ALPHA onward, with a segment for each band.
 fn airway_with(bands: [Str]) -> Text {
-  stops = waypoints_text.lines().map(line => line.cut(' ').0)
+  stops = equator_waypoints.lines().map(line => line.cut(' ').0)
   var rows = ""
   for at, band in bands { rows += "L9 {stops[at]} {stops[at + 1]} both {band}\n" }
   rows
 }
 
-fn with_files(airways_text: Str, scene: fn()) {
-  scenarios.run(
-    main.main,
-    autostart: false,
-    files: [("w", waypoints_text), ("a", airways_text)],
-    scene,
-  )
-}
-
 // What --fit adds to the output for a route. It mustn't change anything else.
 fn advice(airways_text: Str, route: Str) -> Text {
   var added = ""
-  with_files(airways_text, () => {
+  with_files(equator_waypoints, airways_text, () => {
     plain = run_command("-w w -a a {route}")
     fitted = run_command("--fit -w w -a a {route}")
     added = fitted.stdout.trim_prefix(plain.stdout)
@@ -104,7 +83,7 @@ test "on standard input, an offer follows its route's refusal" with scenarios {
     Total: 1 leg, 60.0 NM
 
     """
-  with_files(one_way_airways, () => {
+  with_files(equator_waypoints, one_way_airways, () => {
     stderr = run_command("-w w -a a", input: input).stderr
     expect run_command("-w w -a a --fit", input: input)
       == CommandResult { exit_code: 1, stdout, stderr }
@@ -176,10 +155,10 @@ test "FL999 passes however it's written, and a foot more gets no offer" with sce
     Refused
 
     """
-  with_files(one_way_airways, () => {
+  with_files(equator_waypoints, one_way_airways, () => {
     ran = run_command("--fit -w w -a a", input: input)
     expect (ran.exit_code, ran.stdout) == (1, stdout)
-    expect ran.stderr.lines().filter(line => not line.starts_with(" ")) == [
+    expect first_lines(ran.stderr) == [
       "2:23: error: expected an altitude of at most FL999, but found '99901FT'",
       "3:7: error: expected an altitude of at most FL999, but found 'FL1000'",
     ]
@@ -198,7 +177,7 @@ test "the levels stop at FL999, though a band reaches higher" with scenarios {
     No fit: leg ALPHA.EG to BRAVO.EG
 
     """
-  with_files(airway_with(["FL990 FL9999"]), () => {
+  with_files(equator_waypoints, airway_with(["FL990 FL9999"]), () => {
     ran = run_command("--fit -w w -a a", input: "ALPHA/FL250 L9 BRAVO\nALPHA/FL240 L9 BRAVO\n")
     expect (ran.exit_code, ran.stdout) == (1, stdout)
     expect ran.stderr.count("is below the band") == 2
@@ -206,7 +185,7 @@ test "the levels stop at FL999, though a band reaches higher" with scenarios {
 }
 
 test "an offer's check refuses a route that's refused, or has other legs or heights" {
-  charts = read_charts(waypoints_text, one_way_airways)
+  charts = read_charts(equator_waypoints, one_way_airways)
   legs = legs_of(Plan.of(Route.parse("ALPHA/FL240 L9 CHARL DCT DELTA.LF"), charts).stages)
   heights = [35_000, 27_000, 27_000]
   expect pastes_back("ALPHA/FL350 L9 BRAVO/FL270 L9 CHARL DCT DELTA.LF", legs, heights, charts)

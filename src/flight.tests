@@ -1,18 +1,6 @@
 // These tests run the real main with --return, on waypoints that are 60 NM to a degree apart.
-import server/scenarios { CommandResult, run_command, write_file }
-import ./main
-
-const waypoints_text = """
-  ALPHA.EG 0 0
-  BRAVO.EG 0 1
-  CHARL.EG 0 2
-  DELTA.LF 0 3
-  ECHO.LF 0 4
-  FOXTR.LF 0 6
-  DELTA.EG 1 2
-  HOTEL.EH 1 0
-  HOTEL.EB 1 4
-  """
+import server/scenarios { CommandResult, run_command }
+import ./helpers { equator_waypoints, first_lines, with_files }
 
 const two_way_airways = """
   L9 ALPHA.EG BRAVO.EG both 3000FT FL460
@@ -25,17 +13,8 @@ const two_way_airways = """
 const one_way_airways = two_way_airways.replace("CHARL.EG both", "CHARL.EG oneway")
 const twice_one_way_airways = one_way_airways.replace("ECHO.LF both 3000", "ECHO.LF oneway 3000")
 
-fn with_files(airways_text: Str, scene: fn()) {
-  scenarios.run(
-    main.main,
-    autostart: false,
-    files: [("w", waypoints_text), ("a", airways_text)],
-    scene,
-  )
-}
-
 fn expect_table(route: Str, table: Str) {
-  with_files(two_way_airways, () => {
+  with_files(equator_waypoints, two_way_airways, () => {
     expect run_command("--return -w w -a a {route}") == CommandResult { stdout: "{table}\n" }
   })
 }
@@ -117,7 +96,7 @@ test "each line of input is flown back, under its heading as written" with scena
     Total: 4 legs, 240.2 NM
 
     """
-  with_files(two_way_airways, () => {
+  with_files(equator_waypoints, two_way_airways, () => {
     stderr = run_command("-w w -a a", input: input).stderr
     expect stderr.contains("below")
     expect run_command("-w w -a a --return", input: input)
@@ -142,7 +121,7 @@ test "offers are for the way out alone, and then each leg with no way back is na
       "No way back: leg ECHO.LF to DELTA.LF\nNo way back: leg CHARL.EG to BRAVO.EG\n",
     ),
   )
-  with_files(airways_text, () => {
+  with_files(equator_waypoints, airways_text, () => {
     stderr = run_command("-w w -a a ALPHA/FL350 L9 ECHO").stderr
     expect stderr.count("above") == 1
     expect run_command("--return --fit -w w -a a ALPHA/FL350 L9 ECHO")
@@ -152,6 +131,15 @@ test "offers are for the way out alone, and then each leg with no way back is na
 
 test "there's only said to be no way back under an offer, and never for a direct hop"
     with scenarios {
+  // From FL050 the levels are odd. The first that BRAVO to CHARL allows is FL110, and UN5 allows
+  // none.
+  airways_text = """
+    L9 ALPHA.EG BRAVO.EG both 3000FT FL460
+    L9 BRAVO.EG CHARL.EG oneway FL100 FL285
+    L9 CHARL.EG DELTA.LF both 3000FT FL460
+    L9 DELTA.LF ECHO.LF oneway 3000FT FL460
+    UN5 FOXTR.LF ECHO.LF both FL460 FL460
+    """
   input = """
     ALPHA/FL470 L9 BRAVO/FL240 DCT CHARL
     CHARL/FL350 L9 BRAVO
@@ -178,7 +166,7 @@ test "there's only said to be no way back under an offer, and never for a direct
     No fit: leg ECHO.LF to FOXTR.LF
 
     """
-  with_files(twice_one_way_airways.replace("FL080", "FL100").replace("FL250", "FL460"), () => {
+  with_files(equator_waypoints, airways_text, () => {
     stderr = run_command("-w w -a a", input: input).stderr
     expect stderr.contains("one-way")
     expect run_command("--fit --return -w w -a a", input: input)
@@ -196,7 +184,7 @@ test "a way back against a one-way segment refuses the route, with no offer" wit
 
     """
   options = each("--return", "--return --fit")
-  with_files(one_way_airways, () => {
+  with_files(equator_waypoints, one_way_airways, () => {
     expect run_command("-w w -a a ALPHA/FL240 L9 ECHO").exit_code == 0
     expect run_command("{options} -w w -a a ALPHA/FL240 L9 ECHO")
       == CommandResult { exit_code: 1, stderr }
@@ -205,8 +193,7 @@ test "a way back against a one-way segment refuses the route, with no offer" wit
 
 test "a leg keeps its distance, though it would round differently from its other end"
     with scenarios {
-  with_files("", () => {
-    write_file("w", "A.X 50 0\nB.X 51 0.9449435098181963")
+  with_files("A.X 50 0\nB.X 51 0.9449435098181963", "", () => {
     expect run_command("-w w -a a B/FL100 DCT A").stdout.count("70.1  FL100") == 1
     expect run_command("--return -w w -a a A/FL100 DCT B").stdout.count("70.0  FL100") == 2
   })
@@ -220,7 +207,7 @@ test "a warning about a band isn't repeated for the way back" with scenarios {
     Total: 2 legs, 120.1 NM
 
     """
-  with_files(two_way_airways, () => {
+  with_files(equator_waypoints, two_way_airways, () => {
     stderr = run_command("-w w -a a BRAVO/FL350 DCT CHARL").stderr
     expect stderr.count("warning") == 1
     expect run_command("--return -w w -a a BRAVO/FL350 DCT CHARL")
@@ -239,7 +226,7 @@ test "a direct hop that comes back against a one-way segment is warned of that" 
       the leg is on the way back
 
     """
-  with_files(one_way_airways, () => {
+  with_files(equator_waypoints, one_way_airways, () => {
     ran = run_command("--return -w w -a a {route}")
     expect ran.exit_code == 0
     expect ran.stderr == run_command("-w w -a a {route}").stderr + added
@@ -248,7 +235,7 @@ test "a direct hop that comes back against a one-way segment is warned of that" 
 
 test "a warning that another hop got on the way out isn't repeated either" with scenarios {
   route = "BRAVO/FL240 DCT CHARL/FL250 DCT BRAVO"
-  with_files(one_way_airways, () => {
+  with_files(equator_waypoints, one_way_airways, () => {
     stderr = run_command("-w w -a a {route}").stderr
     expect stderr.count("warning: direct leg CHARL.EG to BRAVO.EG runs against") == 1
     expect run_command("--return -w w -a a {route}").stderr == stderr
@@ -262,10 +249,7 @@ fn with_namesakes(scene: fn()) {
     L1 Q.N B.X both FL100 FL400
     L1 B.X Q.F both FL100 FL400
     """
-  with_files(airways_text, () => {
-    write_file("w", "A.X 0 0\nQ.N 0 3\nB.X 1 2\nQ.F 1 0")
-    scene()
-  })
+  with_files("A.X 0 0\nQ.N 0 3\nB.X 1 2\nQ.F 1 0", airways_text, scene)
 }
 
 test "a hop that flies through a namesake of its end passes, with a warning" with scenarios {
@@ -317,10 +301,9 @@ test "each hop names just its first namesake, among the other warnings in the or
     L1 Q.M Q.F both FL100 FL400
     L2 Q.F A.X oneway FL100 FL200
     """
-  with_files(airways_text, () => {
-    write_file("w", "A.X 0 0\nQ.M 1 2\nQ.N 0 3\nQ.F 1 0")
+  with_files("A.X 0 0\nQ.M 1 2\nQ.N 0 3\nQ.F 1 0", airways_text, () => {
     ran = run_command("--return -w w -a a A/FL240 L1 Q DCT A L1 Q")
-    expect ran.stderr.lines().filter(line => not line.starts_with(" ")) == [
+    expect first_lines(ran.stderr) == [
       "1:12: warning: Q means Q.F, but the hop flies through Q.N first",
       "1:3: warning: direct leg Q.F to A.X at FL240 is above the band of segment L2 Q.F -> A.X "
         + "(FL100 to FL200)",

@@ -1,17 +1,11 @@
 // These tests run the real main on a simulated machine, with the sample files.
 import server/scenarios { CommandResult, becomes_true, run_command, start_command, write_file }
+import ./helpers { first_lines, with_files }
 
 const sample_waypoints: Str = embed "../sample/waypoints.txt"
 const sample_airways: Str = embed "../sample/airways.txt"
 
-fn with_samples(scene: fn()) {
-  scenarios.run(
-    main,
-    autostart: false,
-    files: [("w", sample_waypoints), ("a", sample_airways)],
-    scene,
-  )
-}
+fn with_samples(scene: fn()) { with_files(sample_waypoints, sample_airways, scene) }
 
 test "a route that passes prints every leg" with scenarios {
   stdout = """
@@ -80,6 +74,20 @@ test "an unknown waypoint is blamed before the bad altitude that it carries" wit
   })
 }
 
+// Pipes in routes that each have to be refused with one error, and returns those errors' first
+// lines.
+fn error_for_each(routes: [Text]) -> List<Text> {
+  var errors = List<Text>()
+  with_samples(() => {
+    ran = run_command("-w w -a a", input: routes.join("\n"))
+    errors = first_lines(ran.stderr)
+    expect ran.exit_code == 1
+  })
+
+  expect errors.size == routes.size
+  errors
+}
+
 // Each kind of word that a route has. In the sample files, both waypoints are on the airway.
 table Word    | written: Str  | is_waypoint: Bool | is_via: Bool {
   waypoint    | "BRAVO"       | true              | false
@@ -127,14 +135,9 @@ test "however words are left out, added or swapped, the first that's out of plac
     }
   }
 
-  with_samples(() => {
-    ran = run_command("-w w -a a", input: routes.join("\n"))
-    errors = ran.stderr.lines().filter(line => not line.starts_with(" "))
-    expect ran.exit_code == 1 and errors.size == routes.size
-    for at, error in errors {
-      expect (routes[at], error.first_bytes(expected[at].size)) == (routes[at], expected[at])
-    }
-  })
+  for at, error in error_for_each(routes) {
+    expect (routes[at], error.first_bytes(expected[at].size)) == (routes[at], expected[at])
+  }
 }
 
 // A part of a route, and what's wrong with it. An altitude's `text` begins with its slash, and any
@@ -178,12 +181,9 @@ test "of several mistakes in a line that breaks the notation, the first is blame
     if first is some(error) { expected.push("{routes.size}:{error}") }
   }
 
-  with_samples(() => {
-    ran = run_command("-w w -a a", input: routes.join("\n"))
-    errors = ran.stderr.lines().filter(line => not line.starts_with(" "))
-    expect ran.exit_code == 1 and errors.size == routes.size
-    for at, error in errors { expect (routes[at], error) == (routes[at], expected[at]) }
-  })
+  for at, error in error_for_each(routes) {
+    expect (routes[at], error) == (routes[at], expected[at])
+  }
 }
 
 test "a bad file or command line exits with 2" with scenarios {
@@ -241,8 +241,7 @@ test "a comment that ends with a lone CR doesn't hide the route after it" with s
 }
 
 test "a comment that ends with a lone CR doesn't hide the nearer namesake" with scenarios {
-  with_samples(() => {
-    write_file("w", sample_waypoints + "# Supplement\rGOLF.EG 51.6 -2\r")
+  with_files(sample_waypoints + "# Supplement\rGOLF.EG 51.6 -2\r", sample_airways, () => {
     expect run_command("-w w -a a ALPHA/FL100 DCT GOLF").stdout.contains("GOLF.EG")
   })
 }
@@ -326,9 +325,7 @@ test "damaged input never crashes the command" (damaged: Damaged, position: u16,
   index = Int(position) % target.size
   if new_byte is some(byte) { target[index] = byte } else { target.truncate(index) }
 
-  with_samples(() => {
-    write_file("w", inputs[0])
-    write_file("a", inputs[1])
+  with_files(inputs[0], inputs[1], () => {
     ran = run_command("-w w -a a", input: inputs[2])
     expect ran.exit_code is 0..=2
 
