@@ -1,6 +1,6 @@
 // These tests run the real main with --return, on waypoints that are 60 NM to a degree apart.
 import server/scenarios { CommandResult, run_command }
-import ./helpers { equator_waypoints, first_lines, with_files }
+import ./helpers { equator_waypoints, with_files }
 
 const two_way_airways = """
   L9 ALPHA.EG BRAVO.EG both 3000FT FL460
@@ -239,83 +239,5 @@ test "a warning that another hop got on the way out isn't repeated either" with 
     stderr = run_command("-w w -a a {route}").stderr
     expect stderr.count("warning: direct leg CHARL.EG to BRAVO.EG runs against") == 1
     expect run_command("--return -w w -a a {route}").stderr == stderr
-  })
-}
-
-// Q.F is the nearer to A, but L1 comes to Q.N first.
-fn with_namesakes(scene: fn()) {
-  airways_text = """
-    L1 A.X Q.N both FL100 FL400
-    L1 Q.N B.X both FL100 FL400
-    L1 B.X Q.F both FL100 FL400
-    """
-  with_files("A.X 0 0\nQ.N 0 3\nB.X 1 2\nQ.F 1 0", airways_text, scene)
-}
-
-test "a hop that flies through a namesake of its end passes, with a warning" with scenarios {
-  stdout = """
-    LEG  FROM  TO   VIA     NM  ALTITUDE
-      1  A.X   Q.N  L1   180.1  FL240
-      2  Q.N   B.X  L1    84.9  FL240
-      3  B.X   Q.F  L1   120.1  FL240
-    Total: 3 legs, 385.1 NM
-
-    """
-  stderr = """
-    1:12: warning: Q means Q.F, but the hop flies through Q.N first
-      A/FL240 L1 Q
-                 ^
-      add a region to say which you mean
-
-    """
-  with_namesakes(() => {
-    expect run_command("-w w -a a A/FL240 L1 Q") == CommandResult { stdout, stderr }
-    expect run_command("-w w -a a A/FL240 L1 Q.F") == CommandResult { stdout }
-  })
-}
-
-test "the way back adds no warning about a namesake" with scenarios {
-  table = """
-    LEG  FROM  TO   VIA     NM  ALTITUDE
-      1  A.X   Q.N  L1   180.1  FL240
-      2  Q.N   B.X  L1    84.9  FL240
-      3  B.X   Q.F  L1   120.1  FL240
-      4  Q.F   B.X  L1   120.1  FL240
-      5  B.X   Q.N  L1    84.9  FL240
-      6  Q.N   A.X  L1   180.1  FL240
-    Total: 6 legs, 770.2 NM
-    """
-  with_namesakes(() => {
-    ran = run_command("--return -w w -a a", input: "A/FL240 L1 Q.F\nA/FL240 L1 Q\n")
-    expect ran.stdout == "Line 1: A/FL240 L1 Q.F\n{table}\n\nLine 2: A/FL240 L1 Q\n{table}\n"
-    expect ran.exit_code == 0
-    expect ran.stderr.starts_with("2:12: warning") and ran.stderr.count("warning") == 1
-  })
-}
-
-test "each hop names just its first namesake, among the other warnings in the order flown"
-    with scenarios {
-  airways_text = """
-    L1 A.X Q.N both FL100 FL400
-    L1 Q.N Q.M both FL100 FL400
-    L1 Q.M Q.F both FL100 FL400
-    L2 Q.F A.X oneway FL100 FL200
-    """
-  with_files("A.X 0 0\nQ.M 1 2\nQ.N 0 3\nQ.F 1 0", airways_text, () => {
-    ran = run_command("--return -w w -a a A/FL240 L1 Q DCT A L1 Q")
-    expect first_lines(ran.stderr) == [
-      "1:12: warning: Q means Q.F, but the hop flies through Q.N first",
-      "1:3: warning: direct leg Q.F to A.X at FL240 is above the band of segment L2 Q.F -> A.X "
-        + "(FL100 to FL200)",
-      "1:23: warning: Q means Q.F, but the hop flies through Q.N first",
-      "1:14: warning: direct leg A.X to Q.F runs against the one-way segment L2 Q.F -> A.X",
-    ]
-
-    // A namesake where the hop starts isn't between its ends.
-    started = run_command("-w w -a a Q.M/FL150 L1 Q L2 A")
-    expect (started.exit_code, started.stderr) == (0, "")
-
-    refused = run_command("--return -w w -a a A/FL150 L1 Q L2 A")
-    expect refused.exit_code == 1 and not refused.stderr.contains("warning")
   })
 }

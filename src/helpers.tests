@@ -40,6 +40,18 @@ pub fn read_charts(waypoints_text: Str, airways_text: Str) -> Charts {
   Charts { waypoints: known, airways: Airways.parse(airways_text, known) }
 }
 
+// Only J1's middle segment is one-way, and it has the narrowest band. J2 joins the same two
+// waypoints, in the opposite direction and with a higher band.
+pub fn restricted_charts() -> Charts {
+  airways_text = """
+    J1 A.X B.X both FL050 FL400
+    J1 B.X C.X oneway FL100 FL200
+    J1 C.X D.X both FL050 FL400
+    J2 C.X B.X oneway FL300 FL400
+    """
+  read_charts("A.X 0 0\nB.X 0 1\nC.X 0 2\nD.X 0 3", airways_text)
+}
+
 // The token that's blamed, where it starts, and the message.
 pub fn blame(line: Str, problem: Diagnostic) -> Text {
   "{line[problem.span.start..problem.span.end]}@{problem.span.start}: {problem.message}"

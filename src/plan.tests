@@ -1,17 +1,7 @@
-import ./helpers { blame, read_charts }
-
-const waypoints_text = "A.X 0 0\nB.X 0 1\nC.X 0 2\nD.X 0 3"
-
-// Only J1's middle segment is one-way, and it has the narrowest band.
-const airways_text = """
-  J1 A.X B.X both FL050 FL400
-  J1 B.X C.X oneway FL100 FL200
-  J1 C.X D.X both FL050 FL400
-  J2 C.X B.X oneway FL300 FL400
-  """
+import ./helpers { blame, restricted_charts }
 
 fn errors_in(line: Str) -> List<Text> {
-  charts = read_charts(waypoints_text, airways_text)
+  charts = restricted_charts()
   parsed = Route.parse(line)
   _ = Plan.of(parsed, charts) catch e { return e.errors.map(error => blame(line, error)) }
   []
