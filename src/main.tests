@@ -1,4 +1,4 @@
-// These tests run the real main on a simulated machine, with the sample files.
+// These tests run the real main on a simulated machine, mostly with the sample files.
 import server/scenarios { CommandResult, becomes_true, run_command, start_command, write_file }
 import ./helpers { first_lines, with_files }
 
@@ -312,6 +312,117 @@ test "a warning doesn't stop a route from passing" with scenarios {
     ran = run_command("-w w -a a CHARL/FL240 DCT BRAVO")
     expect ran.exit_code == 0 and ran.stdout.ends_with("Total: 1 leg, 63.9 NM\n")
     expect ran.stderr.starts_with("1:13: warning: direct leg CHARL.EG to BRAVO.EG runs against")
+  })
+}
+
+// The two called HOTEL are equally near to ECHO.
+const tied_waypoints = """
+  ALPHA.EG 0 0
+  BRAVO.EG 0 1
+  CHARL.EG 0 2
+  DELTA.LF 0 4
+  ECHO.LF 0 5
+  DELTA.EG 1 2
+  HOTEL.EH 1 5
+  HOTEL.EB -1 5
+  """
+
+const l9_rows: List<Text> = [
+  "L9 ALPHA.EG BRAVO.EG both 3000FT FL460",
+  "L9 BRAVO.EG CHARL.EG oneway FL100 FL280",
+  "L9 CHARL.EG DELTA.LF both 3000FT FL460",
+  "L9 DELTA.LF ECHO.LF both 3000FT FL460",
+]
+
+// The command's answer, with each message cut down to its first line.
+fn brief_answer(airway_rows: [Text], args: Str, input: Str = "") -> CommandResult {
+  var ran = CommandResult {}
+  with_files(tied_waypoints, airway_rows.join("\n"), () => {
+    ran = run_command("-w w -a a {args}", input: input)
+  })
+
+  CommandResult { ..ran, stderr: first_lines(ran.stderr).join("\n") }
+}
+
+test "a tie or a gap refuses the route, and a fork refuses the file" with scenarios {
+  expect brief_answer(l9_rows, "ECHO/FL300 DCT HOTEL") == CommandResult {
+    exit_code: 1,
+    stderr: "1:16: error: HOTEL could be 2 waypoints, and they're equally near to ECHO.LF",
+  }
+
+  gapped = l9_rows.filter(row => not row.starts_with("L9 CHARL"))
+  expect brief_answer(gapped, "ALPHA/FL240 L9 ECHO") == CommandResult {
+    exit_code: 1,
+    stderr: "1:13: error: L9 has a gap between ALPHA.EG and ECHO.LF",
+  }
+
+  forked = l9_rows + ["L9 CHARL.EG DELTA.EG both 3000FT FL460"]
+  expect brief_answer(forked, "ALPHA/FL240 DCT ECHO") == CommandResult {
+    exit_code: 2,
+    stderr: "flightroute: a:5: L9 must be a chain, but this forks it at CHARL.EG",
+  }
+}
+
+test "piped routes keep their line numbers, and a foot above a band is refused" with scenarios {
+  input = "# Monday\r\nALPHA/FL240 DCT ALPHA\r\n\r\n"
+    + "# Tuesday\rBRAVO/28000FT\tL9  CHARL\nBRAVO/28001FT L9 CHARL"
+  stdout = """
+    Line 2: ALPHA/FL240 DCT ALPHA
+    Refused
+
+    Line 5: BRAVO/28000FT L9 CHARL
+    LEG  FROM      TO        VIA    NM  ALTITUDE
+      1  BRAVO.EG  CHARL.EG  L9   60.0  28000FT
+    Total: 1 leg, 60.0 NM
+
+    Line 6: BRAVO/28001FT L9 CHARL
+    Refused
+
+    """
+  stderr = "2:17: error: the route is already at ALPHA.EG\n"
+    + "6:7: error: leg BRAVO.EG to CHARL.EG at 28001FT is above the band of segment "
+    + "L9 BRAVO.EG -> CHARL.EG (FL100 to FL280)"
+  expect brief_answer(l9_rows, "", input) == CommandResult { exit_code: 1, stdout, stderr }
+  expect brief_answer(l9_rows, "", "\n# Nothing today\n")
+    == CommandResult { exit_code: 2, stderr: "flightroute: no route was given" }
+}
+
+test "coming back against a one-way segment refuses an airway, but not a direct hop"
+    with scenarios {
+  against = "leg CHARL.EG to BRAVO.EG runs against the one-way segment L9 BRAVO.EG -> CHARL.EG"
+  expect brief_answer(l9_rows, "--return ALPHA/FL240 L9 ECHO")
+    == CommandResult { exit_code: 1, stderr: "1:13: error: {against}" }
+
+  stdout = """
+    LEG  FROM      TO        VIA    NM  ALTITUDE
+      1  BRAVO.EG  CHARL.EG  DCT  60.0  FL240
+      2  CHARL.EG  BRAVO.EG  DCT  60.0  FL240
+    Total: 2 legs, 120.1 NM
+
+    """
+  expect brief_answer(l9_rows, "--return BRAVO/FL240 DCT CHARL")
+    == CommandResult { stdout, stderr: "1:13: warning: direct {against}" }
+}
+
+test "the nearest may be across the date line, and the next airway outranks it" with scenarios {
+  waypoints_text = """
+    DATE.X 0 179.5
+    LINE.E 0 177
+    LINE.W 0 -179.5
+    FAR.A 0 -179
+    FAR.B 0 -176.5
+    END.X 0 -175.5
+    """
+  stdout = """
+    LEG  FROM    TO      VIA     NM  ALTITUDE
+      1  DATE.X  LINE.W  DCT   60.0  FL300
+      2  LINE.W  FAR.B   DCT  180.1  FL300
+      3  FAR.B   END.X   J1    60.0  FL300
+    Total: 3 legs, 300.2 NM
+
+    """
+  with_files(waypoints_text, "J1 END.X FAR.B both FL100 FL400", () => {
+    expect run_command("-w w -a a DATE/FL300 DCT LINE DCT FAR J1 END") == CommandResult { stdout }
   })
 }
 
