@@ -1,0 +1,182 @@
+// Draws random worlds, and routes through them.
+import random { Rng }
+import ./answer { fly, model }
+import ./world { Change, Edge, Fix, Height, Point, Token, Trip, World, degree, height_of }
+
+// Ties are common in all but `anywhere`. In `huddle`, distances differ by only a few meters.
+pub type Layout = equator | date_line | pole | huddle | anywhere
+
+fn random_place(edit rng: Rng, layout: Layout) -> (Int, Int) {
+  match layout {
+    :equator => (0, rng.below(7) * degree)
+    :date_line => ((rng.below(3) - 41) * degree, [179, 180, -180, -179][rng.below(4)] * degree)
+    :pole => ((90 - rng.below(3)) * degree, (rng.below(4) - 2) * 90 * degree)
+    :huddle => (60 * degree + rng.below(40), rng.below(80))
+    :anywhere => (rng.below(180 * degree) - 90 * degree, rng.below(360 * degree) - 180 * degree)
+  }
+}
+
+// The flight level itself, or else a height in feet that's within a foot of it.
+fn height_near(edit rng: Rng, level: Int) -> Height {
+  if rng.below(2) == 0 {
+    return Height { feet: level * 100, written: "FL{level}", shown: "FL00{level}" }
+  }
+
+  feet = max(level * 100 + rng.below(3) - 1, 0)
+  Height { feet, written: "{feet}FT", shown: "{feet}FT" }
+}
+
+pub fn random_world(edit rng: Rng, layout: Layout) -> World {
+  var points = List<Point>(), edges = List<Edge>()
+  for id in "AX BX CX DX DY EX EY EZ".words() {
+    (north, east) = random_place(edit rng, layout)
+    points.push(Point { name: id[..1], region: id[1..], north, east })
+  }
+
+  for airway in ["J1", "J2"] {
+    rng.shuffle(edit points)
+    for at in 1..points.size - 1 {
+      if rng.below(12) == 0 { continue }
+      flip = rng.below(2)
+      (from, to) = (points[at - flip], points[at - 1 + flip])
+      is_one_way = rng.below(5) == 0
+      (lowest, highest) = (rng.below(4), 4 + rng.below(4))
+      low = height_near(edit rng, lowest)
+      high = height_near(edit rng, highest)
+      edges.push(Edge { airway, from, to, is_one_way, low, high })
+    }
+  }
+
+  rng.shuffle(edit edges)
+  World { points, edges }
+}
+
+// Adds the text to the line in either case, after one of the separators.
+fn Trip.write(edit self, edit rng: Rng, separators: [Str], text: Str) -> Token {
+  @line += separators[rng.below(separators.size)]
+  token = Token { text, start: @line.size }
+  @line += if rng.below(4) == 0 { text.lower_ascii() } else { text }
+  token
+}
+
+// Now and then it's a name or a region that no world has.
+fn random_name(edit rng: Rng) -> (Text, Text?) {
+  name = if rng.below(100) == 0 { "F" } else { ["A", "B", "C", "D", "E"][rng.below(5)] }
+  (name, if rng.below(5) == 0 { ["X", "X", "Y", "Z"][rng.below(4)] } else { none })
+}
+
+// Some routes shuttle between the ends of one edge, since few others would earn a warning.
+pub fn random_trip(edit rng: Rng, world: World) -> Trip {
+  gaps = [" ", "  ", "\t"]
+  hops = 1 + rng.below(3)
+  shuttle = if rng.below(3) == 0 { world.edges.first() } else { none }
+  var trip = Trip {}
+  for at in 0..=hops {
+    end = shuttle.map(edge => if (at + hops) % 2 == 0 { edge.from } else { edge.to })
+    (name, region): (Text, Text?) = if end is some(point) {
+      (point.name, point.region)
+    } else {
+      random_name(edit rng)
+    }
+
+    written = name + (region.map(label => ".{label}") else "")
+    token = trip.write(edit rng, if at == 0 { ["", "", " "] } else { gaps }, written)
+
+    var change: Change? = none
+    if at == 0 or (at < hops and rng.below(2) == 0) {
+      level = 2 + rng.below(4)
+      height = height_near(edit rng, level)
+      change = Change { height, token: trip.write(edit rng, ["/"], height.written) }
+    }
+
+    trip.fixes.push(Fix { name, region, token, change })
+    if at == hops { break }
+    via = if rng.below(40) == 0 { "J3" } else { ["J1", "J2", "DCT"][rng.below(3)] }
+    via_token = trip.write(edit rng, gaps, via)
+    trip.vias.push(via_token)
+  }
+
+  trip
+}
+
+// Most random routes are refused, and so have no way back. This draws again for one that passes.
+pub fn likely_trip(edit rng: Rng, world: World) -> Trip {
+  // A shuttle always ends against its edge. With the edges turned, only its way back need do so.
+  edges = world.edges.map(edge => Edge { ..edge, from: edge.to, to: edge.from })
+  for _ in 0..10 {
+    trip = random_trip(edit rng, World { ..world, edges })
+    if not model(world, trip).table.is_empty() { return trip }
+  }
+
+  random_trip(edit rng, world)
+}
+
+// Few random routes fly through a namesake. This draws again for one that does.
+pub fn namesake_trip(edit rng: Rng, world: World) -> Trip {
+  for _ in 0..50 {
+    trip = random_trip(edit rng, world)
+    legs = fly(world, trip) catch _ { continue }
+    if legs.any(leg => leg.namesake is not none) { return trip }
+  }
+
+  random_trip(edit rng, world)
+}
+
+// A multiple of 500 feet from `lowest` on, or now and then a foot more.
+fn random_height(edit rng: Rng, lowest: Int, choices: Int) -> Height {
+  feet = lowest + 500 * rng.below(choices)
+  if rng.below(8) == 0 { height_of(feet + 1, false) } else { height_of(feet, rng.below(3) > 0) }
+}
+
+// J1 and J2 both follow the points eastward. The bands cluster high, low or anywhere.
+pub fn banded_world(edit rng: Rng, base_feet: Int) -> World {
+  var points = List<Point>(), edges = List<Edge>(), east = 0
+  longest = [degree / 2, degree, 2 * degree][rng.below(3)]
+  for id in "AX BX CX DX EX BY FX GX HX IX JX BZ KX EY".words() {
+    east += rng.below(longest)
+    points.push(Point { name: id[..1], region: id[1..], north: rng.below(degree / 10), east })
+  }
+
+  (floors, ceilings) = [(24, 1), (1, 24), (24, 24)][rng.below(3)]
+  for airway in ["J1", "J2"] {
+    for at in 1..points.size {
+      low = random_height(edit rng, base_feet, floors)
+      above_base = max((low.feet - base_feet) / 500 * 500 + 1000, 13_000 - 500 * ceilings)
+      high = random_height(edit rng, base_feet + above_base, 12)
+      is_one_way = rng.below(20) == 0
+      edges.push(Edge { airway, from: points[at - 1], to: points[at], is_one_way, low, high })
+    }
+  }
+
+  World { points, edges, base_feet }
+}
+
+pub fn banded_trip(edit rng: Rng, world: World) -> Trip {
+  hops = 1 + rng.below(4)
+  var trip = Trip {}
+  for at in 0..=hops {
+    point = world.points[rng.below(world.points.size)]
+    region: Text? = if rng.below(4) > 0 { point.region } else { none }
+    written = if region is none { point.name } else { point.id() }
+    token = trip.write(edit rng, if at == 0 { [""] } else { [" ", "  "] }, written)
+
+    var change: Change? = none
+    if at == 0 or (at < hops and rng.below(3) == 0) {
+      height = if at > 0 and rng.below(3) == 0 {
+        trip.cruise(at - 1).height
+      } else {
+        random_height(edit rng, world.base_feet, 28)
+      }
+
+      change = Change { height, token: trip.write(edit rng, ["/"], height.written) }
+    }
+
+    trip.fixes.push(Fix { name: point.name, region, token, change })
+    if at == hops { break }
+    via = ["J1", "J1", "J2", "J2", "DCT"][rng.below(5)]
+    via_token = trip.write(edit rng, [" "], via)
+    trip.vias.push(via_token)
+  }
+
+  trip
+}
