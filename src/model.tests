@@ -1,13 +1,11 @@
 // Compares all that the command prints, and its exit code, with a plain model of the spec on small
 // worlds. The model is in model/, and calls none of the program's code.
-import random { Rng }
+import random
 import server/scenarios { run_command, write_file }
 import ./main
 import ./model/advice { model_fit }
 import ./model/answer { Flown, Outcome, fly, model, model_return, squeezed }
-import ./model/draw {
-  Layout, banded_trip, banded_world, likely_trip, namesake_trip, random_trip, random_world,
-}
+import ./model/draw { Favor, favored_trip, random_world }
 import ./model/world { Trip, World }
 
 // The padding of tables is left to the examples in other files, but a pointer's matters.
@@ -42,19 +40,14 @@ fn World.write_files(self) {
 }
 
 // Runs the command on a world and its routes, and returns all that it printed.
-fn compare(
-  seed: Int,
-  options: Str,
-  draw: fn(edit Rng, World) -> Trip,
-  predict: fn(World, Trip) -> Outcome,
-) -> Text {
+fn compare(seed: Int, options: Str, favor: Favor, predict: fn(World, Trip) -> Outcome) -> Text {
   var rng = random.new(u64(seed))
-  world = random_world(edit rng, Layout.all[seed % Layout.all.size])
+  world = random_world(edit rng, :tangled, seed)
   world.write_files()
 
   var input = "", stdout = List<Text>(), stderr = List<Text>(), exit_code = 0
   for line in 1..=routes_per_world {
-    trip = draw(edit rng, world)
+    trip = favored_trip(edit rng, world, :tangled, favor)
     expected = predict(world, trip)
     input += "{trip.line}\n"
     stdout.extend(expected.stdout(trip, line))
@@ -73,7 +66,7 @@ test "the command agrees with the model, on plenty of each outcome" with scenari
   set_time_limit(120s)
   scenarios.run(main.main, autostart: false, () => {
     var printed = List<Text>()
-    for seed in 0..5000 { printed.push(compare(seed, "", random_trip, model)) }
+    for seed in 0..5000 { printed.push(compare(seed, "", :any_route, model)) }
     rare = kinds_of_outcome.filter(kind => printed.count(text => text.contains(kind)) < 300)
     expect rare == []
   })
@@ -84,12 +77,7 @@ test "--return agrees with the model, on plenty of each outcome" with scenarios 
   scenarios.run(main.main, autostart: false, () => {
     var seen = Map<Text, Int>()
     for seed in 0..1500 {
-      _ = compare(
-        seed,
-        "--return",
-        likely_trip,
-        (world, trip) => model_return(world, trip, edit seen),
-      )
+      _ = compare(seed, "--return", :passing, (world, trip) => model_return(world, trip, edit seen))
     }
 
     kinds = [
@@ -107,7 +95,7 @@ test "hops through a namesake agree with the model, and plenty are warned about"
   set_time_limit(120s)
   scenarios.run(main.main, autostart: false, () => {
     var printed = List<Text>()
-    for seed in 0..1000 { printed.push(compare(seed, "", namesake_trip, model)) }
+    for seed in 0..1000 { printed.push(compare(seed, "", :through_namesake, model)) }
     expect printed.count(text => text.contains("flies through")) >= 100
   })
 }
@@ -128,12 +116,12 @@ fn check_pasted(offer: Str, legs: [Flown]) {
 
 fn compare_fit(seed: Int, base_feet: Int, edit seen: Map<Text, Int>) {
   var rng = random.new(u64(seed))
-  world = banded_world(edit rng, base_feet)
+  world = random_world(edit rng, :banded(base_feet), seed)
   world.write_files()
 
   var input = "", stdout = List<Text>()
   for line in 1..=routes_per_world {
-    trip = banded_trip(edit rng, world)
+    trip = favored_trip(edit rng, world, :banded(base_feet), :any_route)
     added = model_fit(edit rng, world, trip, edit seen)
     input += "{trip.line}\n"
     stdout.extend(model(world, trip).stdout(trip, line) + added)
@@ -170,11 +158,11 @@ test "--fit agrees with the model where heights lie on both sides of FL999" with
 
 fn compare_fit_return(seed: Int, edit seen: Map<Text, Int>) {
   var rng = random.new(u64(seed))
-  world = banded_world(edit rng, 0)
+  world = random_world(edit rng, :banded(0), seed)
   world.write_files()
 
   for _ in 0..routes_per_world {
-    trip = banded_trip(edit rng, world)
+    trip = favored_trip(edit rng, world, :banded(0), :any_route)
     var stdout = model_fit(edit rng, world, trip, edit seen)
     if stdout.is_empty() { continue }
 

@@ -4,9 +4,7 @@
 pub data Point { name: Text, region: Text, north: Int, east: Int }
 pub data Height { feet: Int, written: Text, shown: Text }
 pub data Edge { airway: Text, from: Point, to: Point, is_one_way: Bool, low: Height, high: Height }
-
-// The model of --fit draws its heights upward from `base_feet`.
-pub data World { points: List<Point>, edges: List<Edge>, base_feet: Int = 0 }
+pub data World { points: List<Point>, edges: List<Edge> }
 
 // Hop i goes from fixes[i] to fixes[i + 1] by vias[i].
 pub data Trip { line: Text = "", fixes: List<Fix> = [], vias: List<Token> = [] }
