@@ -1,7 +1,7 @@
 // Predicts the lines that --fit adds.
 import random { Rng }
 import ./answer { Flown, fly, miles }
-import ./world { Point, Trip, World, height_of }
+import ./world { Point, Trip, World, ceiling_feet, height_of }
 
 fn World.allows(self, leg: Flown, feet: Int) -> Bool {
   index = leg.edge else return true
@@ -13,7 +13,7 @@ fn World.nearest_level(self, legs: [Flown]) -> Int? {
   written = legs[0].cruise.height.feet
   for steps in 0..20 {
     for feet in [written - 2000 * steps, written + 2000 * steps] {
-      if feet <= 99_900 and legs.all(leg => @allows(leg, feet)) { return feet }
+      if feet <= ceiling_feet and legs.all(leg => @allows(leg, feet)) { return feet }
     }
   }
 

@@ -1,19 +1,15 @@
 // Predicts a route's table, errors and warnings, with or without --return.
-import ./world { Change, Fix, Point, Token, Trip, World, degrees }
+import ./world { Change, Fix, Point, Token, Trip, World, ceiling_feet, degrees }
 
 // A route with no table was refused, and its remarks are errors. Otherwise they're warnings.
 pub data Outcome { table: List<Text> = [], remarks: List<Remark> = [] }
-pub data Remark { token: Token, message: Text, notes: List<Text> = [] }
 
-// `namesake` is the warning for a leg that comes to the hop's own name too soon.
-pub data Flown {
-  from: Point,
-  to: Point,
-  via: Token,
-  cruise: Change,
-  edge: Int?,
-  namesake: Remark? = none,
-}
+// A remark about a restriction has a `gist`, which is what it says without the leg's ends, and with
+// its height in feet.
+pub data Remark { token: Token, message: Text, notes: List<Text> = [], gist: Text? = none }
+
+// `edge` is an index in the world's edges, and a direct leg has none.
+pub data Flown { from: Point, to: Point, via: Token, cruise: Change, edge: Int? }
 
 fn World.is_on(self, point: Point, via: Str) -> Bool {
   via == "DCT"
@@ -83,7 +79,7 @@ fn choose(world: World, trip: Trip, at: Int, previous: Point?) -> Point {
 
 pub fn fly(world: World, trip: Trip) -> List<Flown> {
   for fix in trip.fixes {
-    if fix.change is some(Change { height, token }) and height.feet > 99_900 {
+    if fix.change is some(Change { height, token }) and height.feet > ceiling_feet {
       found = trip.line[token.start..token.start + token.text.size]
       fail Remark { token, message: "expected an altitude of at most FL999, but found '{found}'" }
     }
@@ -105,18 +101,9 @@ pub fn fly(world: World, trip: Trip) -> List<Flown> {
 
     gap = "{via.text} has a gap between {from.id()} and {to.id()}"
     path = world.search(via.text, from, to, -1) else fail Remark { token: via, message: gap }
-    Fix { name, region, token, .. } = trip.fixes[at + 1]
-    first = path.map(step => step.1).filter(point => point.name == name)[0]
-    warning = Remark {
-      token,
-      message: "{name} means {to.id()}, but the hop flies through {first.id()} first",
-      notes: ["add a region to say which you mean"],
-    }
-
     var here = from
     for (index, next) in path {
-      namesake = if region is none and next == first and first != to { warning } else { none }
-      legs.push(Flown { from: here, to: next, via, cruise, edge: index, namesake })
+      legs.push(Flown { from: here, to: next, via, cruise, edge: index })
       here = next
     }
   }
@@ -136,24 +123,25 @@ fn World.objections(self, index: Int, leg: Flown) -> List<Remark> {
 
   var found = List<Remark>()
   if edge.is_one_way and leg.to == edge.from {
-    found.push(Remark {
-      token: leg.via,
-      message: "{flown} runs against the one-way {segment}",
-      notes,
-    })
+    gist = "runs against the one-way {segment}"
+    found.push(Remark { token: leg.via, message: "{flown} {gist}", notes, gist })
   }
 
   if not edge.low.feet <= height.feet <= edge.high.feet {
     side = if height.feet < edge.low.feet { "below" } else { "above" }
-    found.push(Remark { token, message: "{flown} at {height.shown} is {side} {band}", notes })
+    message = "{flown} at {height.shown} is {side} {band}"
+    found.push(Remark { token, message, notes, gist: "at {height.feet}FT is {side} {band}" })
   }
 
   found
 }
 
-// Warnings come in the order that the file first names their airways.
-fn World.warnings(self, leg: Flown) -> List<Remark> {
-  if leg.namesake is some(warning) { return [warning] }
+fn World.errors(self, legs: [Flown]) -> List<Remark> {
+  legs.flat_map(leg => leg.edge.map(index => @objections(index, leg)) else [])
+}
+
+// They come in the order that the file first names their airways.
+fn World.direct_warnings(self, leg: Flown) -> List<Remark> {
   if leg.edge is not none { return [] }
   var retraced = List<Int>()
   for index, edge in @edges {
@@ -166,37 +154,31 @@ fn World.warnings(self, leg: Flown) -> List<Remark> {
   retraced.flat_map(index => @objections(index, leg))
 }
 
+// The warning for one of the trip's hops, if it comes to the name that ends it too soon.
+pub fn namesake_warning(trip: Trip, hop: Int, legs: [Flown]) -> Remark? {
+  Fix { name, region, token, .. } = trip.fixes[hop + 1]
+  stops = legs.filter(leg => leg.via == trip.vias[hop]).map(leg => leg.to)
+  (first, chosen) = (stops.filter(point => point.name == name)[0], stops[stops.size - 1])
+  if region is not none or first == chosen { return none }
+  Remark {
+    token,
+    message: "{name} means {chosen.id()}, but the hop flies through {first.id()} first",
+    notes: ["add a region to say which you mean"],
+  }
+}
+
 pub fn model(world: World, trip: Trip) -> Outcome {
   legs = fly(world, trip) catch e { return Outcome { remarks: [e] } }
-  judge(world, legs)
-}
-
-fn judge(world: World, legs: [Flown]) -> Outcome {
-  errors = legs.flat_map(leg => leg.edge.map(index => world.objections(index, leg)) else [])
+  errors = world.errors(legs)
   if not errors.is_empty() { return Outcome { remarks: errors } }
 
-  var table: List<Text> = ["LEG FROM TO VIA NM ALTITUDE"]
-  for index, leg in legs {
-    Flown { from, to, via, cruise, .. } = leg
-    distance = miles(from.meters_to(to))
-    table.push("{index + 1} {from.id()} {to.id()} {via.text} {distance} {cruise.height.shown}")
+  var warnings = List<Remark>()
+  for hop, via in trip.vias {
+    warnings.append(legs.filter(leg => leg.via == via).flat_map(leg => world.direct_warnings(leg)))
+    if namesake_warning(trip, hop, legs) is some(warning) { warnings.push(warning) }
   }
 
-  total = miles(legs.sum(leg => leg.from.meters_to(leg.to)))
-  table.push("Total: {legs.size} {if legs.size == 1 { "leg" } else { "legs" }}, {total} NM")
-  Outcome { table, remarks: legs.flat_map(leg => world.warnings(leg)) }
-}
-
-pub fn miles(meters: F64) -> Text { (meters / 1852.0).to_fixed(1) }
-
-// A warning's words without the leg's ends, and with its height in feet.
-fn Remark.gist(self) -> Text {
-  var words = @message.words().map(word => "{word}")
-  if words[5] == "at" and words[6].strip_prefix("FL")?.to_int() is some(level) {
-    words[6] = "{level * 100}FT"
-  }
-
-  words[5..].join(" ")
+  Outcome { table: table_of(legs), remarks: warnings }
 }
 
 // The answer with --return. `seen` counts the kinds of case that come up.
@@ -208,25 +190,39 @@ pub fn model_return(world: World, trip: Trip, edit seen: Map<Text, Int>) -> Outc
   }
 
   legs = fly(world, trip)
-  back = legs.reversed().map(leg => Flown { ..leg, from: leg.to, to: leg.from, namesake: none })
-  whole = judge(world, legs + back)
-  is_refused = whole.table.is_empty()
-  seen.increment(if is_refused { "refused coming back" } else { "passed" })
+  back = legs.reversed().map(leg => Flown { ..leg, from: leg.to, to: leg.from })
+  errors = world.errors(back)
+  seen.increment(if errors.is_empty() { "passed" } else { "refused coming back" })
+  if not errors.is_empty() { return Outcome { remarks: errors.map(coming_back) } }
 
-  given: List<Remark> = if is_refused { [] } else { out.remarks }
-  var remarks = given
-  for remark in whole.remarks[given.size..] {
-    if given.any(earlier => earlier.gist() == remark.gist()) {
-      seen.increment("repeated warning")
-      continue
-    }
-
-    if not is_refused { seen.increment("new warning") }
-    remarks.push(Remark { ..remark, notes: remark.notes + ["the leg is on the way back"] })
+  var remarks = out.remarks
+  for warning in back.flat_map(leg => world.direct_warnings(leg)) {
+    is_repeat = out.remarks.any(given => given.gist == warning.gist)
+    seen.increment(if is_repeat { "repeated warning" } else { "new warning" })
+    if not is_repeat { remarks.push(coming_back(warning)) }
   }
 
-  Outcome { table: whole.table, remarks }
+  Outcome { table: table_of(legs + back), remarks }
 }
+
+fn coming_back(remark: Remark) -> Remark {
+  Remark { ..remark, notes: remark.notes + ["the leg is on the way back"] }
+}
+
+fn table_of(legs: [Flown]) -> List<Text> {
+  var table: List<Text> = ["LEG FROM TO VIA NM ALTITUDE"]
+  for index, leg in legs {
+    Flown { from, to, via, cruise, .. } = leg
+    distance = miles(from.meters_to(to))
+    table.push("{index + 1} {from.id()} {to.id()} {via.text} {distance} {cruise.height.shown}")
+  }
+
+  total = miles(legs.sum(leg => leg.from.meters_to(leg.to)))
+  table.push("Total: {legs.size} {if legs.size == 1 { "leg" } else { "legs" }}, {total} NM")
+  table
+}
+
+pub fn miles(meters: F64) -> Text { (meters / 1852.0).to_fixed(1) }
 
 pub fn Outcome.stdout(self, trip: Trip, line: Int) -> List<Text> {
   var lines: List<Text> = ["Line {line}: {squeezed(trip.line)}"]

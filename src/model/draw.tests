@@ -1,6 +1,6 @@
 // Draws random worlds, and routes through them.
 import random { Rng }
-import ./answer { fly, model }
+import ./answer { fly, model, namesake_warning }
 import ./world { Change, Edge, Fix, Height, Point, Token, Trip, World, degree, height_of }
 
 // A tangled world has many shared names, and bands a few hundred feet deep. --fit needs a banded
@@ -111,7 +111,9 @@ pub fn favored_trip(edit rng: Rng, world: World, terrain: Terrain, favor: Favor)
     :through_namesake => for _ in 0..50 {
       trip = random_trip(edit rng, world, terrain)
       legs = fly(world, trip) catch _ { continue }
-      if legs.any(leg => leg.namesake is not none) { return trip }
+      for hop in 0..trip.vias.size {
+        if namesake_warning(trip, hop, legs) is not none { return trip }
+      }
     }
   }
 

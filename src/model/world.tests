@@ -12,6 +12,9 @@ pub data Fix { name: Text, region: Text?, token: Token, change: Change? }
 pub data Change { height: Height, token: Token }
 pub data Token { text: Text, start: Int }
 
+// FL999. It's deliberately written out, and not taken from the program.
+pub const ceiling_feet = 99_900
+
 pub const degree = 1_000_000
 
 pub fn Point.id(self) -> Text { "{@name}.{@region}" }
