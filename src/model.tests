@@ -2,102 +2,160 @@
 // worlds. The model is in model/, and calls none of the program's code.
 import random
 import server/scenarios { run_command, write_file }
-import ./main
-import ./model/advice { model_fit }
-import ./model/answer { Flown, Outcome, fly, model, model_return, squeezed }
-import ./model/draw { Favor, favored_trip, random_world }
-import ./model/world { Trip, World }
-
-// The padding of tables is left to the examples in other files, but a pointer's matters.
-fn unpadded(output: Str) -> List<Text> {
-  output.lines()
-    .filter(line => not line.is_empty())
-    .map(line => if line.ends_with("^") { "{line}" } else { squeezed(line) })
-}
+import ./helpers { with_files }
+import ./model/advice { Advice, advice_for }
+import ./model/answer { Flown, fly, outcome_going_out, outcome_with_return, squeezed }
+import ./model/draw { Favor, Terrain, favored_trip, random_world }
+import ./model/kind { Kind }
+import ./model/world { Trip }
 
 const routes_per_world = 3
 
-// Each of these has to come up often, or the comparison would say little about it.
-const kinds_of_outcome: List<Text> = [
-  "Total:",
-  "error: there's no waypoint",
-  "error: there's no airway",
-  "doesn't pass through",
-  "there's no previous position",
-  "they're equally near",
-  "the route is already at",
-  "has a gap",
-  "error: leg",
-  "warning: direct leg",
-  "runs against",
-  "is below",
-  "is above",
-]
-
-fn World.write_files(self) {
-  write_file("w", @points.map(point => point.row()).join("\n"))
-  write_file("a", @edges.map(edge => edge.row()).join("\n"))
-}
-
-// Runs the command on a world and its routes, and returns all that it printed.
-fn compare(seed: Int, options: Str, favor: Favor, predict: fn(World, Trip) -> Outcome) -> Text {
-  var rng = random.new(u64(seed))
-  world = random_world(edit rng, :tangled, seed)
-  world.write_files()
-
-  var input = "", stdout = List<Text>(), stderr = List<Text>(), exit_code = 0
-  for line in 1..=routes_per_world {
-    trip = favored_trip(edit rng, world, :tangled, favor)
-    expected = predict(world, trip)
-    input += "{trip.line}\n"
-    stdout.extend(expected.stdout(trip, line))
-    stderr.extend(expected.stderr(trip, line))
-    if expected.table.is_empty() { exit_code = 1 }
-  }
-
-  ran = run_command("-w w -a a {options}", input: input)
-  expect (seed, unpadded(ran.stdout)) == (seed, stdout)
-  expect (seed, unpadded(ran.stderr)) == (seed, stderr)
-  expect (seed, ran.exit_code) == (seed, exit_code)
-  ran.stdout + ran.stderr
+// What a test draws, and the options that it runs the command with.
+data Trial {
+  worlds: Int,
+  terrain: Terrain = :tangled,
+  favor: Favor = :any_route,
+  fit: Bool = false,
+  wants_return: Bool = false,
 }
 
 test "the command agrees with the model, on plenty of each outcome" with scenarios {
   set_time_limit(120s)
-  scenarios.run(main.main, autostart: false, () => {
-    var printed = List<Text>()
-    for seed in 0..5000 { printed.push(compare(seed, "", :any_route, model)) }
-    rare = kinds_of_outcome.filter(kind => printed.count(text => text.contains(kind)) < 300)
-    expect rare == []
-  })
-}
-
-test "--return agrees with the model, on plenty of each outcome" with scenarios {
-  set_time_limit(120s)
-  scenarios.run(main.main, autostart: false, () => {
-    var seen = Map<Text, Int>()
-    for seed in 0..1500 {
-      _ = compare(seed, "--return", :passing, (world, trip) => model_return(world, trip, edit seen))
-    }
-
-    kinds = [
-      "refused going out",
-      "refused coming back",
-      "passed",
-      "repeated warning",
-      "new warning",
-    ]
-    expect kinds.filter(kind => (seen.get(kind) else 0) < 50) == []
-  })
+  expect_agreement(Trial { worlds: 5000 }, at_least: 300, kinds: [
+    :passed,
+    :unknown_waypoint,
+    :unknown_airway,
+    :off_airway,
+    :unsettled_start,
+    :tie,
+    :goes_nowhere,
+    :gap,
+    :broken_restriction,
+    :direct_warning,
+    :wrong_way,
+    :too_low,
+    :too_high,
+  ])
 }
 
 test "hops through a namesake agree with the model, and plenty are warned about" with scenarios {
   set_time_limit(120s)
-  scenarios.run(main.main, autostart: false, () => {
-    var printed = List<Text>()
-    for seed in 0..1000 { printed.push(compare(seed, "", :through_namesake, model)) }
-    expect printed.count(text => text.contains("flies through")) >= 100
+  trial = Trial { worlds: 1000, favor: :through_namesake }
+  expect_agreement(trial, at_least: 100, kinds: [:namesake])
+}
+
+test "--return agrees with the model, on plenty of each outcome" with scenarios {
+  set_time_limit(120s)
+  trial = Trial { worlds: 1500, favor: :passing, wants_return: true }
+  expect_agreement(trial, at_least: 50, kinds: [
+    :refused_going_out,
+    :refused_coming_back,
+    :passed_both_ways,
+    :repeated_warning,
+    :new_warning,
+  ])
+}
+
+test "--fit agrees with the model, and its offers pass when they're pasted back" with scenarios {
+  set_time_limit(120s)
+  trial = Trial { worlds: 1200, terrain: :banded(0), fit: true }
+  expect_agreement(trial, at_least: 100, kinds: [
+    :wrong_way_too,
+    :no_fit,
+    :steady_only,
+    :stepped_only,
+    :both_offers,
+    :hump,
+    :dip,
+  ])
+}
+
+test "--fit agrees with the model where heights lie on both sides of FL999" with scenarios {
+  set_time_limit(120s)
+  trial = Trial { worlds: 400, terrain: :banded(88_900), fit: true }
+  expect_agreement(trial, at_least: 20, kinds: [:no_fit, :steady_only, :stepped_only, :both_offers])
+}
+
+test "an offer passes with --return just if it came with no line against that" with scenarios {
+  set_time_limit(120s)
+  trial = Trial { worlds: 500, terrain: :banded(0), fit: true, wants_return: true }
+  expect_agreement(trial, at_least: 50, kinds: [:no_way_back, :comes_home, :no_fit])
+}
+
+// Each of the kinds has to come up in enough worlds, or the comparison would say little about it.
+fn expect_agreement(trial: Trial, at_least: Int, kinds: [Kind]) {
+  with_files("", "", () => {
+    var by_world = List<List<Kind>>()
+    for seed in 0..trial.worlds { by_world.push(compare(trial, seed)) }
+    rare = kinds.filter(kind => by_world.count(seen => seen.has(kind)) < at_least)
+    expect rare == []
   })
+}
+
+// Runs the command on one world and its routes, and returns the kinds of case that came up.
+fn compare(trial: Trial, seed: Int) -> List<Kind> {
+  var rng = random.new(u64(seed))
+  world = random_world(edit rng, trial.terrain, seed)
+  write_file("w", world.points.map(point => point.row()).join("\n"))
+  write_file("a", world.edges.map(edge => edge.row()).join("\n"))
+
+  var input = "", stdout = List<Text>(), stderr = List<Text>(), exit_code = 0, seen = List<Kind>()
+  for line in 1..=routes_per_world {
+    trip = favored_trip(edit rng, world, trial.terrain, trial.favor)
+    outcome = if trial.wants_return {
+      outcome_with_return(world, trip)
+    } else {
+      outcome_going_out(world, trip)
+    }
+
+    advice = if trial.fit {
+      advice_for(edit rng, world, trip, trial.wants_return)
+    } else {
+      Advice {}
+    }
+
+    if not advice.lines.is_empty() { check_advice(trial, seed, trip, fly(world, trip), advice) }
+
+    input += "{trip.line}\n"
+    stdout.append(outcome.stdout(trip, line) + advice.lines)
+    stderr.append(outcome.stderr(trip, line))
+    if outcome.table.is_empty() { exit_code = 1 }
+    seen.append(outcome.kinds + outcome.remarks.map(remark => remark.kind) + advice.kinds)
+  }
+
+  ran = run_command(trial.options(), input: input)
+  expect (seed, unpadded(ran.stdout)) == (seed, stdout)
+  expect (seed, unpadded(ran.stderr)) == (seed, stderr)
+  expect (seed, ran.exit_code) == (seed, exit_code)
+
+  // --fit doesn't change so much as the padding of a message.
+  if trial.fit {
+    plain = run_command(Trial { ..trial, fit: false }.options(), input: input)
+    expect (seed, ran.stderr, ran.exit_code) == (seed, plain.stderr, plain.exit_code)
+  }
+
+  seen
+}
+
+fn Trial.options(self) -> Text {
+  "-w w -a a" + (if @fit { " --fit" } else { "" }) + (if @wants_return { " --return" } else { "" })
+}
+
+// Gives the route on the command line, and pastes back each offer that it gets.
+fn check_advice(trial: Trial, seed: Int, trip: Trip, legs: [Flown], advice: Advice) {
+  ran = run_command("{trial.options()} {trip.line}")
+  expect (seed, ran.exit_code, unpadded(ran.stdout)) == (seed, 1, advice.lines)
+
+  for offer in ran.stdout.lines().filter_map(offered_route) {
+    check_pasted(offer, legs)
+    if not trial.wants_return { continue }
+
+    // This doesn't rely on the model: an offer comes home unless the answer says that it won't.
+    pasted = run_command("-w w -a a --return {offer}")
+    is_stranded = ran.stdout.contains("No way back")
+    expect (seed, offer, pasted.exit_code) == (seed, offer, if is_stranded { 1 } else { 0 })
+  }
 }
 
 fn offered_route(line: Str) -> Text? {
@@ -114,85 +172,9 @@ fn check_pasted(offer: Str, legs: [Flown]) {
     == legs.map(leg => "{leg.from.id()} {leg.to.id()} {leg.via.text}")
 }
 
-fn compare_fit(seed: Int, base_feet: Int, edit seen: Map<Text, Int>) {
-  var rng = random.new(u64(seed))
-  world = random_world(edit rng, :banded(base_feet), seed)
-  world.write_files()
-
-  var input = "", stdout = List<Text>()
-  for line in 1..=routes_per_world {
-    trip = favored_trip(edit rng, world, :banded(base_feet), :any_route)
-    added = model_fit(edit rng, world, trip, edit seen)
-    input += "{trip.line}\n"
-    stdout.extend(model(world, trip).stdout(trip, line) + added)
-    for text in added {
-      if offered_route(text) is some(offer) { check_pasted(offer, fly(world, trip)) }
-    }
-  }
-
-  plain = run_command("-w w -a a", input: input)
-  ran = run_command("-w w -a a --fit", input: input)
-  expect (seed, unpadded(ran.stdout)) == (seed, stdout)
-  expect (seed, ran.stderr, ran.exit_code) == (seed, plain.stderr, plain.exit_code)
-}
-
-test "--fit agrees with the model, and its offers pass when they're pasted back" with scenarios {
-  set_time_limit(120s)
-  scenarios.run(main.main, autostart: false, () => {
-    var seen = Map<Text, Int>()
-    for seed in 0..1200 { compare_fit(seed, 0, edit seen) }
-    kinds = ["wrong way too", "no fit", "steady", "stepped", "both", "hump", "dip"]
-    expect kinds.filter(kind => (seen.get(kind) else 0) < 100) == []
-  })
-}
-
-test "--fit agrees with the model where heights lie on both sides of FL999" with scenarios {
-  set_time_limit(120s)
-  scenarios.run(main.main, autostart: false, () => {
-    var seen = Map<Text, Int>()
-    for seed in 0..400 { compare_fit(seed, 88_900, edit seen) }
-    kinds = ["no fit", "steady", "stepped", "both"]
-    expect kinds.filter(kind => (seen.get(kind) else 0) < 20) == []
-  })
-}
-
-fn compare_fit_return(seed: Int, edit seen: Map<Text, Int>) {
-  var rng = random.new(u64(seed))
-  world = random_world(edit rng, :banded(0), seed)
-  world.write_files()
-
-  for _ in 0..routes_per_world {
-    trip = favored_trip(edit rng, world, :banded(0), :any_route)
-    var stdout = model_fit(edit rng, world, trip, edit seen)
-    if stdout.is_empty() { continue }
-
-    // This part doesn't rely on the model: an offer comes home unless the answer says that it
-    // won't.
-    ran = run_command("-w w -a a --fit --return {trip.line}")
-    offers = ran.stdout.lines().filter_map(offered_route)
-    is_stranded = ran.stdout.contains("No way back")
-    for offer in offers {
-      pasted = run_command("-w w -a a --return {offer}")
-      expect (seed, offer, pasted.exit_code) == (seed, offer, if is_stranded { 1 } else { 0 })
-      seen.increment(if is_stranded { "no way back" } else { "comes home" })
-    }
-
-    for leg in reverse fly(world, trip) {
-      if not offers.is_empty() and leg.edge is some(at) and world.edges[at].is_one_way {
-        stdout.push("No way back: leg {leg.to.id()} to {leg.from.id()}")
-      }
-    }
-
-    expect (seed, ran.exit_code, unpadded(ran.stdout)) == (seed, 1, stdout)
-  }
-}
-
-test "an offer passes with --return just if it came with no line against that" with scenarios {
-  set_time_limit(120s)
-  scenarios.run(main.main, autostart: false, () => {
-    var seen = Map<Text, Int>()
-    for seed in 0..500 { compare_fit_return(seed, edit seen) }
-    expect ["no way back", "comes home", "no fit"].filter(kind => (seen.get(kind) else 0) < 50)
-      == []
-  })
+// The padding of tables is left to the examples in other files, but a pointer's matters.
+fn unpadded(output: Str) -> List<Text> {
+  output.lines()
+    .filter(line => not line.is_empty())
+    .map(line => if line.ends_with("^") { "{line}" } else { squeezed(line) })
 }

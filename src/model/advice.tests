@@ -1,7 +1,53 @@
 // Predicts the lines that --fit adds.
 import random { Rng }
-import ./answer { Flown, fly, miles }
+import ./answer { Flown, fly, miles, way_back }
+import ./kind { Kind }
 import ./world { Point, Trip, World, ceiling_feet, height_of }
+
+pub data Advice { lines: List<Text> = [], kinds: List<Kind> = [] }
+
+pub fn advice_for(edit rng: Rng, world: World, trip: Trip, wants_return: Bool) -> Advice {
+  legs = fly(world, trip) catch _ { return Advice {} }
+  if legs.all(leg => world.allows(leg, leg.cruise.height.feet)) { return Advice {} }
+  if legs.any(leg => world.is_wrong_way(leg)) { return Advice { kinds: [:wrong_way_too] } }
+
+  misfits = legs.filter(leg => world.nearest_level([leg]) is none)
+  if not misfits.is_empty() {
+    lines = misfits.map(leg => "No fit: leg {leg.from.id()} to {leg.to.id()}")
+    return Advice { lines, kinds: [:no_fit] }
+  }
+
+  var advice = world.offers(edit rng, legs)
+  if wants_return {
+    barred = way_back(legs).filter(leg => world.is_wrong_way(leg))
+    for leg in barred {
+      advice.lines.push("No way back: leg {leg.from.id()} to {leg.to.id()}")
+    }
+
+    advice.kinds.push(if barred.is_empty() { :comes_home } else { :no_way_back })
+  }
+
+  advice
+}
+
+// Each of the legs allows some level.
+fn World.offers(self, edit rng: Rng, legs: [Flown]) -> Advice {
+  nearest = legs.filter_map(leg => @nearest_level([leg]))
+  heights = @flattened(edit rng, legs, nearest)
+  stepped = @offer("Stepped", legs, heights)
+  steady = @steady(legs).map(found => @offer("Steady", legs, found)) else []
+  is_same = steady.first()?.trim_prefix("Steady") == stepped[0].trim_prefix("Stepped")
+
+  var kinds = List<Kind>()
+  kinds.push(
+    if steady.is_empty() { :stepped_only } else if is_same { :steady_only } else { :both_offers }
+  )
+  if heights != nearest {
+    kinds.push(if heights < nearest { :hump } else { :dip })
+  }
+
+  Advice { lines: if is_same { steady } else { steady + stepped }, kinds }
+}
 
 fn World.allows(self, leg: Flown, feet: Int) -> Bool {
   index = leg.edge else return true
@@ -81,31 +127,6 @@ fn World.offer(self, title: Str, legs: [Flown], heights: [Int]) -> List<Text> {
   ["{title}: {words.join(" ")}", "{miles(meters)} NM at another altitude"]
 }
 
-// The lines that --fit adds for the trip. `seen` counts the kinds of case that come up.
-pub fn model_fit(edit rng: Rng, world: World, trip: Trip, edit seen: Map<Text, Int>) -> List<Text> {
-  legs = fly(world, trip) catch _ { return [] }
-  if legs.all(leg => world.allows(leg, leg.cruise.height.feet)) { return [] }
-  edges = world.edges
-  if legs.any(leg => leg.edge is some(at) and edges[at].is_one_way and leg.to == edges[at].from) {
-    seen.increment("wrong way too")
-    return []
-  }
-
-  misfits = legs.filter(leg => world.nearest_level([leg]) is none)
-  if not misfits.is_empty() {
-    seen.increment("no fit")
-    return misfits.map(leg => "No fit: leg {leg.from.id()} to {leg.to.id()}")
-  }
-
-  nearest = legs.filter_map(leg => world.nearest_level([leg]))
-  heights = world.flattened(edit rng, legs, nearest)
-  if heights != nearest {
-    seen.increment(if heights < nearest { "hump" } else { "dip" })
-  }
-
-  stepped = world.offer("Stepped", legs, heights)
-  steady = world.steady(legs).map(found => world.offer("Steady", legs, found)) else []
-  is_same = steady.first()?.trim_prefix("Steady") == stepped[0].trim_prefix("Stepped")
-  seen.increment(if steady.is_empty() { "stepped" } else if is_same { "steady" } else { "both" })
-  if is_same { steady } else { steady + stepped }
+fn World.is_wrong_way(self, leg: Flown) -> Bool {
+  leg.edge is some(at) and @edges[at].is_one_way and leg.to == @edges[at].from
 }

@@ -1,12 +1,19 @@
 // Predicts a route's table, errors and warnings, with or without --return.
+import ./kind { Kind }
 import ./world { Change, Fix, Point, Token, Trip, World, ceiling_feet, degrees }
 
 // A route with no table was refused, and its remarks are errors. Otherwise they're warnings.
-pub data Outcome { table: List<Text> = [], remarks: List<Remark> = [] }
+pub data Outcome { table: List<Text> = [], remarks: List<Remark> = [], kinds: List<Kind> = [] }
 
 // A remark about a restriction has a `gist`, which is what it says without the leg's ends, and with
 // its height in feet.
-pub data Remark { token: Token, message: Text, notes: List<Text> = [], gist: Text? = none }
+pub data Remark {
+  kind: Kind,
+  token: Token,
+  message: Text,
+  notes: List<Text> = [],
+  gist: Text? = none,
+}
 
 // `edge` is an index in the world's edges, and a direct leg has none.
 pub data Flown { from: Point, to: Point, via: Token, cruise: Change, edge: Int? }
@@ -35,7 +42,7 @@ fn World.search(self, via: Str, from: Point, to: Point, came_by: Int) -> List<(I
 
 fn World.check_airway(self, via: Token) {
   if not @points.any(point => @is_on(point, via.text)) {
-    fail Remark { token: via, message: "there's no airway {via.text}" }
+    fail Remark { kind: :unknown_airway, token: via, message: "there's no airway {via.text}" }
   }
 }
 
@@ -44,7 +51,11 @@ fn World.keep_on(self, points: [Point], via: Token, blamed: Token) -> List<Point
   kept = points.filter(point => @is_on(point, via.text))
   if not kept.is_empty() { return kept }
   listed = points.map(point => point.id()).join(" or ")
-  fail Remark { token: blamed, message: "{via.text} doesn't pass through {listed}" }
+  fail Remark {
+    kind: :off_airway,
+    token: blamed,
+    message: "{via.text} doesn't pass through {listed}",
+  }
 }
 
 fn choose(world: World, trip: Trip, at: Int, previous: Point?) -> Point {
@@ -52,7 +63,7 @@ fn choose(world: World, trip: Trip, at: Int, previous: Point?) -> Point {
   var fits =
     world.points.filter(point => point.name == name and (region is none or region == point.region))
   if fits.is_empty() {
-    fail Remark { token, message: "there's no waypoint {token.text}" }
+    fail Remark { kind: :unknown_waypoint, token, message: "there's no waypoint {token.text}" }
   }
 
   if at > 0 { fits = world.keep_on(fits, trip.vias[at - 1], token) }
@@ -72,16 +83,21 @@ fn choose(world: World, trip: Trip, at: Int, previous: Point?) -> Point {
     notes.push("{point.id()} {north.to_fixed(4)} {east.to_fixed(4)}{distance}")
   }
 
-  reason =
-    previous.map(here => "they're equally near to {here.id()}") else "there's no previous position"
-  fail Remark { token, message: "{name} could be {best.size} waypoints, and {reason}", notes }
+  (kind, reason): (Kind, Text) = if previous is some(here) {
+    (:tie, "they're equally near to {here.id()}")
+  } else {
+    (:unsettled_start, "there's no previous position")
+  }
+
+  fail Remark { kind, token, message: "{name} could be {best.size} waypoints, and {reason}", notes }
 }
 
 pub fn fly(world: World, trip: Trip) -> List<Flown> {
   for fix in trip.fixes {
     if fix.change is some(Change { height, token }) and height.feet > ceiling_feet {
       found = trip.line[token.start..token.start + token.text.size]
-      fail Remark { token, message: "expected an altitude of at most FL999, but found '{found}'" }
+      message = "expected an altitude of at most FL999, but found '{found}'"
+      fail Remark { kind: :above_ceiling, token, message }
     }
   }
 
@@ -91,7 +107,8 @@ pub fn fly(world: World, trip: Trip) -> List<Flown> {
   for at, via in trip.vias {
     (from, to, cruise) = (chosen[at], chosen[at + 1], trip.cruise(at))
     if from == to {
-      fail Remark { token: trip.fixes[at + 1].token, message: "the route is already at {to.id()}" }
+      token = trip.fixes[at + 1].token
+      fail Remark { kind: :goes_nowhere, token, message: "the route is already at {to.id()}" }
     }
 
     if via.text == "DCT" {
@@ -100,7 +117,8 @@ pub fn fly(world: World, trip: Trip) -> List<Flown> {
     }
 
     gap = "{via.text} has a gap between {from.id()} and {to.id()}"
-    path = world.search(via.text, from, to, -1) else fail Remark { token: via, message: gap }
+    path = world.search(via.text, from, to, -1)
+      else fail Remark { kind: :gap, token: via, message: gap }
     var here = from
     for (index, next) in path {
       legs.push(Flown { from: here, to: next, via, cruise, edge: index })
@@ -124,13 +142,18 @@ fn World.objections(self, index: Int, leg: Flown) -> List<Remark> {
   var found = List<Remark>()
   if edge.is_one_way and leg.to == edge.from {
     gist = "runs against the one-way {segment}"
-    found.push(Remark { token: leg.via, message: "{flown} {gist}", notes, gist })
+    found.push(Remark { kind: :wrong_way, token: leg.via, message: "{flown} {gist}", notes, gist })
   }
 
   if not edge.low.feet <= height.feet <= edge.high.feet {
-    side = if height.feet < edge.low.feet { "below" } else { "above" }
+    (kind, side): (Kind, Str) = if height.feet < edge.low.feet {
+      (:too_low, "below")
+    } else {
+      (:too_high, "above")
+    }
+
     message = "{flown} at {height.shown} is {side} {band}"
-    found.push(Remark { token, message, notes, gist: "at {height.feet}FT is {side} {band}" })
+    found.push(Remark { kind, token, message, notes, gist: "at {height.feet}FT is {side} {band}" })
   }
 
   found
@@ -161,48 +184,54 @@ pub fn namesake_warning(trip: Trip, hop: Int, legs: [Flown]) -> Remark? {
   (first, chosen) = (stops.filter(point => point.name == name)[0], stops[stops.size - 1])
   if region is not none or first == chosen { return none }
   Remark {
+    kind: :namesake,
     token,
     message: "{name} means {chosen.id()}, but the hop flies through {first.id()} first",
     notes: ["add a region to say which you mean"],
   }
 }
 
-pub fn model(world: World, trip: Trip) -> Outcome {
+pub fn outcome_going_out(world: World, trip: Trip) -> Outcome {
   legs = fly(world, trip) catch e { return Outcome { remarks: [e] } }
   errors = world.errors(legs)
-  if not errors.is_empty() { return Outcome { remarks: errors } }
-
-  var warnings = List<Remark>()
-  for hop, via in trip.vias {
-    warnings.append(legs.filter(leg => leg.via == via).flat_map(leg => world.direct_warnings(leg)))
-    if namesake_warning(trip, hop, legs) is some(warning) { warnings.push(warning) }
+  if not errors.is_empty() {
+    return Outcome { remarks: errors, kinds: [:broken_restriction] }
   }
 
-  Outcome { table: table_of(legs), remarks: warnings }
+  var outcome = Outcome { table: table_of(legs), kinds: [:passed] }
+  for hop, via in trip.vias {
+    direct = legs.filter(leg => leg.via == via).flat_map(leg => world.direct_warnings(leg))
+    if not direct.is_empty() { outcome.kinds.push(:direct_warning) }
+    outcome.remarks.append(direct)
+    if namesake_warning(trip, hop, legs) is some(warning) { outcome.remarks.push(warning) }
+  }
+
+  outcome
 }
 
-// The answer with --return. `seen` counts the kinds of case that come up.
-pub fn model_return(world: World, trip: Trip, edit seen: Map<Text, Int>) -> Outcome {
-  out = model(world, trip)
-  if out.table.is_empty() {
-    seen.increment("refused going out")
-    return out
-  }
+pub fn outcome_with_return(world: World, trip: Trip) -> Outcome {
+  out = outcome_going_out(world, trip)
+  if out.table.is_empty() { return Outcome { ..out, kinds: [:refused_going_out] } }
 
   legs = fly(world, trip)
-  back = legs.reversed().map(leg => Flown { ..leg, from: leg.to, to: leg.from })
+  back = way_back(legs)
   errors = world.errors(back)
-  seen.increment(if errors.is_empty() { "passed" } else { "refused coming back" })
-  if not errors.is_empty() { return Outcome { remarks: errors.map(coming_back) } }
-
-  var remarks = out.remarks
-  for warning in back.flat_map(leg => world.direct_warnings(leg)) {
-    is_repeat = out.remarks.any(given => given.gist == warning.gist)
-    seen.increment(if is_repeat { "repeated warning" } else { "new warning" })
-    if not is_repeat { remarks.push(coming_back(warning)) }
+  if not errors.is_empty() {
+    return Outcome { remarks: errors.map(coming_back), kinds: [:refused_coming_back] }
   }
 
-  Outcome { table: table_of(legs + back), remarks }
+  var outcome = Outcome { ..out, table: table_of(legs + back), kinds: [:passed_both_ways] }
+  for warning in back.flat_map(leg => world.direct_warnings(leg)) {
+    is_repeat = out.remarks.any(given => given.gist == warning.gist)
+    outcome.kinds.push(if is_repeat { :repeated_warning } else { :new_warning })
+    if not is_repeat { outcome.remarks.push(coming_back(warning)) }
+  }
+
+  outcome
+}
+
+pub fn way_back(legs: [Flown]) -> List<Flown> {
+  legs.reversed().map(leg => Flown { ..leg, from: leg.to, to: leg.from })
 }
 
 fn coming_back(remark: Remark) -> Remark {

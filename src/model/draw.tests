@@ -1,6 +1,6 @@
 // Draws random worlds, and routes through them.
 import random { Rng }
-import ./answer { fly, model, namesake_warning }
+import ./answer { fly, namesake_warning, outcome_going_out }
 import ./world { Change, Edge, Fix, Height, Point, Token, Trip, World, degree, height_of }
 
 // A tangled world has many shared names, and bands a few hundred feet deep. --fit needs a banded
@@ -105,7 +105,7 @@ pub fn favored_trip(edit rng: Rng, world: World, terrain: Terrain, favor: Favor)
       edges = world.edges.map(edge => Edge { ..edge, from: edge.to, to: edge.from })
       for _ in 0..10 {
         trip = random_trip(edit rng, World { ..world, edges }, terrain)
-        if not model(world, trip).table.is_empty() { return trip }
+        if not outcome_going_out(world, trip).table.is_empty() { return trip }
       }
     }
     :through_namesake => for _ in 0..50 {
