@@ -25,15 +25,10 @@ test "the way back adds a direct hop's warnings, apart from those that it had go
     == out + ["DCT@8: direct leg C.X to B.X runs against the one-way segment J1 B.X -> C.X"]
 }
 
-// Q.F is the nearer to A, but L1 comes to Q.N first.
-fn with_namesakes(scene: fn()) {
-  airways_text = """
-    L1 A.X Q.N both FL100 FL400
-    L1 Q.N B.X both FL100 FL400
-    L1 B.X Q.F both FL100 FL400
-    """
-  with_files("A.X 0 0\nQ.N 0 3\nB.X 1 2\nQ.F 1 0", airways_text, scene)
-}
+const namesake_waypoints: Str = embed "../sample/namesake/waypoints.txt"
+const namesake_airways: Str = embed "../sample/namesake/airways.txt"
+
+fn with_namesakes(scene: fn()) { with_files(namesake_waypoints, namesake_airways, scene) }
 
 test "a hop that flies through a namesake of its end passes, with a warning" with scenarios {
   stdout = """
